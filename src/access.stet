@@ -1,0 +1,33 @@
+// Who is asking, and what their job lets them do. Anyone who is signed in may read everything.
+import error
+import server/auth
+import server/config
+import server/http { SignedIn }
+import server/verbs { NoDatabase }
+
+// `role` is the number that stands for the job in the staff file. It isn't a rank.
+pub table Job | role: Int {
+  planner     | 1
+  inspector   | 2
+  clerk       | 3
+}
+
+pub fn sign_in(request: http.SignInRequest) -> auth.SignIn<Text> {
+  auth.by_token(request.bearer(), config.LiveTokens.tokens().value)
+}
+
+fn permit(caller: SignedIn<Text>, job: Job) {
+  if caller.role != job.role {
+    fail error.forbidden("This is the {job}'s job.", code: "wrong_role")
+  }
+}
+
+pub check Planner { pub caller: SignedIn<Text> }
+
+pub Planner is verbs.Caller<Text> {
+  checks = ["planner"]
+  fn admit(take by: SignedIn<Text>, _given: (), edit _tx: NoDatabase) -> Planner {
+    permit(by, :planner)
+    Planner { caller: by }
+  }
+}

@@ -1,0 +1,43 @@
+// Starts the slitting register. NOTES.md lists the rules that must always hold, state.stet has the
+// data and enforces them, and access.stet says who may do what.
+
+import cores
+import settings
+import system
+import server/config
+import server/http
+import server/saved_state
+import ./access
+import ./reels
+import ./state { database }
+
+fn add_routes(edit router: http.Router<Text>, staff_file: Path) {
+  reels.add_routes(edit router)
+  router.health("/healthz", () => true)
+  router.background(() => config.reload_tokens(staff_file, 1s))
+}
+
+fn main() {
+  system.private_file_modes()  // so that this machine's other users can't read what it saves
+  host = settings.host("HOST") else "127.0.0.1"
+  port = settings.port("PORT") else 8080
+  staff_file = settings.path("STAFF_FILE") else "staff.txt"
+  http_config = http.Config { max_body: 65_536, logged_params: ["id"] }
+
+  // Check the settings first, since opening the data may upgrade it, and that can't be undone.
+  http_config.validate(host)
+  var tokens = config.LiveTokensState.new(config.tokens_from_file(staff_file))
+  with config.LiveTokens = edit tokens, saved_state.Store = database.open() {
+    cores.each(config.core_count(port), _ => {
+      http.serve(
+        host,
+        port,
+        http_config,
+        access.sign_in,
+        http.coded_errors,
+        router => add_routes(edit router, staff_file),
+        store: database.upkeep(),
+      )
+    })
+  }
+}

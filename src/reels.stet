@@ -1,0 +1,24 @@
+// The routes for parent reels.
+import json { Json }
+import server/http { Created, Reply, Request, Response }
+import server/verbs { Verbs }
+import ./access { Planner }
+import ./paper { Extent }
+import ./state { database, Reel, ReelId, Stamp }
+
+pub fn add_routes(edit router: http.Router<Text>) { router.write("POST /reels", register) }
+
+data ReelView is Json { id: Text, width_mm: Int, length_mm: Int, registered: Stamp }
+
+fn view(id: Str, reel: Reel) -> ReelView {
+  ReelView { id, width_mm: reel.width_mm, length_mm: reel.length_mm, registered: reel.registered }
+}
+
+data NewReel is Json { id: ReelId, width_mm: Extent, length_mm: Extent }
+
+fn register(planner: Planner, request: Request, new: NewReel) -> Response {
+  database.write(request, planner.caller, (state, tx) => {
+    state.register_reel(tx, new.id, new.width_mm, new.length_mm)
+    Created(view(new.id, state.reel(new.id))).respond()
+  })
+}

@@ -1,0 +1,37 @@
+// These break each rule in `State.rules` on purpose. The routes never do, so nothing else would
+// notice if a rule were weakened.
+
+const signed = Stamp { by: "pat", at: Moment.epoch() }
+const reel = Reel { width_mm: 100, length_mm: 1000, registered: signed }
+
+fn sample() -> State {
+  var state = State {}
+  state.reels.put("A", reel)
+  state
+}
+
+// The first rule that someone in this job breaks by editing the sample, or "" if there's none.
+fn broken_by(job: Job, change: fn(edit State)) -> Text {
+  before = sample()
+  var after = copy before, tx = saved_state.fake_tx("pat", Moment.epoch(), job.role)
+  change(edit after)
+  saved_state.run_rules(before, after, edit tx)
+  if tx.broken_rule is some(broken) { "{broken.text()}" } else { "" }
+}
+
+fn expect_only(allowed: Job, change: fn(edit State)) {
+  for job in Job.all {
+    expected = if job == allowed { "" } else { "each change is made by someone whose job it is" }
+    expect broken_by(job, change) == expected
+  }
+}
+
+test "a reel's record is never rewritten" {
+  rule = "a reel's record is never rewritten"
+  expect broken_by(:planner, state => state.reels.remove("A")) == rule
+  expect broken_by(:planner, state => state.reels.put("A", Reel { ..reel, width_mm: 99 })) == rule
+}
+
+test "each change is made by someone whose job it is" {
+  expect_only(:planner, state => state.reels.put("B", reel))
+}
