@@ -1,12 +1,17 @@
 // The routes for parent reels.
 import json { Json }
-import server/http { Created, Reply, Request, Response }
+import server/http { Created, Reply, Request, Response, SignedIn }
 import server/verbs { Verbs }
 import ./access { Planner }
+import ./paging { Page, PageQuery }
 import ./paper { Extent }
 import ./state { database, Reel, ReelId, Stamp }
 
-pub fn add_routes(edit router: http.Router<Text>) { router.write("POST /reels", register) }
+pub fn add_routes(edit router: http.Router<Text>) {
+  router.write("POST /reels", register)
+  router.read("GET /reels", list)
+  router.read("GET /reels/:id", show)
+}
 
 data ReelView is Json { id: Text, width_mm: Int, length_mm: Int, registered: Stamp }
 
@@ -21,4 +26,15 @@ fn register(planner: Planner, request: Request, new: NewReel) -> Response {
     state.register_reel(tx, new.id, new.width_mm, new.length_mm)
     Created(view(new.id, state.reel(new.id))).respond()
   })
+}
+
+fn list(_: SignedIn<Text>, request: Request, query: PageQuery) -> Page<ReelView> {
+  database.read(request, state => {
+    page = state.reels.all().page(query.from, query.limit, (id, reel) => some(view(id, reel)))
+    Page { items: page.items, next: page.next }
+  })
+}
+
+fn show(_: SignedIn<Text>, request: Request, id: Str) -> ReelView {
+  database.read(request, state => view(id, state.reel(id)))
 }

@@ -37,3 +37,23 @@ test "only a planner registers a reel" {
     }
   })
 }
+
+test "any member of staff can look up a reel, and nobody else can" {
+  with_server(() => {
+    reel = add_reel("R-1")
+    expect clerk().get("/reels/R-1").body == reel.body
+    expect clerk().get("/reels/R-2").status() == 404
+    for path in ["/reels", "/reels/R-1"] { expect anonymous().get(path).status() == 401 }
+  })
+}
+
+test "reels are listed in pages, by id" {
+  with_server(() => {
+    for id in ["C", "A", "B"] { _ = add_reel(id) }
+    first = clerk().get("/reels?limit=2")
+    expect first.text_at("items.0.id") == "A" and first.text_at("items.1.id") == "B"
+    second = clerk().get("/reels?limit=2&from={first.text_at("next")}")
+    expect second.int_at("items.size") == 1 and second.text_at("items.0.id") == "C"
+    expect second.json_at("next") == "null"
+  })
+}
