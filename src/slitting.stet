@@ -1,0 +1,87 @@
+// How a planner's layout divides a reel or a roll into pieces.
+import json { Json }
+import ./paper { Area, Extent, Position, Span }
+
+pub type Kind = roll | trim
+pub type Customer = Text where 1 <= it.char_count() <= 100
+
+pub data Strip { kind: Kind, width_mm: Extent, customer: Customer? = none }
+  where kind is :roll or customer is none, "trim can't have a customer"
+
+// A stretch of the length that's slit with one setting of the knives. Its strips are listed from
+// the front edge.
+pub data Section { length_mm: Extent, strips: List<Strip> }
+pub Section is Json
+
+// A strip, and where it lies on the parent reel.
+pub data Piece { strip: Strip, area: Area }
+
+// Why a layout doesn't fit. `section` counts from 0.
+pub type Mismatch = widths(section: Int, total: Int, wanted: Int) | lengths(total: Int, wanted: Int)
+
+spec fn adds_up(source: Area, sections: [Section]) -> Bool {
+  sections.sum(section => Int(section.length_mm)) == source.along.to - source.along.from
+    and every section in sections {
+      section.strips.sum(strip => Int(strip.width_mm)) == source.across.to - source.across.from
+    }
+}
+
+// Every position in `area` is in exactly one of the pieces, and no other position is in any.
+spec fn tiles(pieces: [Piece], area: Area) -> Bool {
+  every position: Position {
+    pieces.count(piece => piece.area.contains(position))
+      == if area.contains(position) { 1 } else { 0 }
+  }
+}
+
+// Divides `source` into sections along its length, and each of those into strips across its width.
+pub fn divide(source: Area, sections: [Section]) -> List<Piece> {
+  claim succeeds == adds_up(source, sections)
+  claim if succeeds { tiles(result, source) }
+  claim if succeeds {
+    every piece in result { piece.area.across.size() == piece.strip.width_mm }
+  }
+
+  length = sections.sum(section => Int(section.length_mm))
+  if length != source.along.size() { fail Mismatch.lengths(length, source.along.size()) }
+
+  var pieces = List<Piece>(), from = source.along.from
+  for index, section in sections {
+    invariant from == source.along.from + sections[..index].sum(done => Int(done.length_mm))
+    invariant every position: Position {
+      pieces.count(piece => piece.area.contains(position))
+        == if source.contains(position) and position.along < from { 1 } else { 0 }
+    }
+
+    width = section.strips.sum(strip => Int(strip.width_mm))
+    if width != source.across.size() { fail Mismatch.widths(index, width, source.across.size()) }
+
+    along = Span { from, to: from + section.length_mm }
+    pieces.append(slit(Area { across: source.across, along }, section.strips))
+    from = along.to
+  }
+
+  pieces
+}
+
+// Lays strips side by side, across an area that they fill.
+fn slit(area: Area, strips: [Strip]) -> List<Piece> {
+  proved require strips.sum(strip => Int(strip.width_mm)) == area.across.size()
+  claim tiles(result, area)
+  claim every piece in result { piece.area.across.size() == piece.strip.width_mm }
+
+  var pieces = List<Piece>(), from = area.across.from
+  for index, strip in strips {
+    invariant from == area.across.from + strips[..index].sum(done => Int(done.width_mm))
+    invariant every position: Position {
+      pieces.count(piece => piece.area.contains(position))
+        == if area.contains(position) and position.across < from { 1 } else { 0 }
+    }
+
+    across = Span { from, to: from + strip.width_mm }
+    pieces.push(Piece { strip, area: Area { across, along: area.along } })
+    from = across.to
+  }
+
+  pieces
+}
