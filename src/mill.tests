@@ -1,6 +1,8 @@
 // What the scenes share: the real server on a simulated machine, and its staff.
+import json
 import server/scenarios { Reply, TestClient, as_user }
 import ./main
+import ./slitting { Section, Strip }
 
 const staff_file = """
   pat 1 [REDACTED]pat
@@ -31,3 +33,18 @@ pub fn add_reel(id: Str, width: Int = 100, length: Int = 1000) -> Reply {
 
 // A refusal's status and code, as in "409 reel_exists".
 pub fn refusal(reply: Reply) -> Text { "{reply.status()} {reply.text_at("error")}" }
+
+pub fn roll(width_mm: Int) -> Strip { Strip { kind: :roll, width_mm } }
+pub fn trim(width_mm: Int) -> Strip { Strip { kind: :trim, width_mm } }
+pub fn section(length_mm: Int, strips: List<Strip>) -> Section { Section { length_mm, strips } }
+
+pub fn layout_json(sections: List<Section>) -> Text { "\{\"sections\":{json.encode(sections)}}" }
+
+// `source` is the path of a reel or a roll.
+pub fn cut(source: Str, sections: List<Section>) -> Reply {
+  planner().post("{source}/cut", layout_json(sections))
+}
+
+pub fn roll_ids(reply: Reply, list: Str = "rolls") -> List<Text> {
+  List.filled_by(reply.int_at("{list}.size"), index => reply.text_at("{list}.{index}.id"))
+}

@@ -13,10 +13,16 @@ pub fn add_routes(edit router: http.Router<Text>) {
   router.read("GET /reels/:id", show)
 }
 
-data ReelView is Json { id: Text, width_mm: Int, length_mm: Int, registered: Stamp }
+data ReelView is Json { id: Text, width_mm: Int, length_mm: Int, is_cut: Bool, registered: Stamp }
 
 fn view(id: Str, reel: Reel) -> ReelView {
-  ReelView { id, width_mm: reel.width_mm, length_mm: reel.length_mm, registered: reel.registered }
+  ReelView {
+    id,
+    width_mm: reel.width_mm,
+    length_mm: reel.length_mm,
+    is_cut: reel.cut is not none,
+    registered: reel.registered,
+  }
 }
 
 data NewReel is Json { id: ReelId, width_mm: Extent, length_mm: Extent }

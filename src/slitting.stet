@@ -1,4 +1,5 @@
 // How a planner's layout divides a reel or a roll into pieces.
+import error
 import json { Json }
 import ./paper { Area, Extent, Position, Span }
 
@@ -18,6 +19,21 @@ pub data Piece { strip: Strip, area: Area }
 
 // Why a layout doesn't fit. `section` counts from 0.
 pub type Mismatch = widths(section: Int, total: Int, wanted: Int) | lengths(total: Int, wanted: Int)
+
+pub fn Mismatch.error(self) -> error.Error {
+  match self {
+    :widths(section, total, wanted) => error.new(
+      422,
+      "The strips of sections[{section}] add up to {total} mm, but the width is {wanted} mm.",
+      code: "widths_mismatch",
+    )
+    :lengths(total, wanted) => error.new(
+      422,
+      "The sections add up to {total} mm, but the length is {wanted} mm.",
+      code: "lengths_mismatch",
+    )
+  }
+}
 
 spec fn adds_up(source: Area, sections: [Section]) -> Bool {
   sections.sum(section => Int(section.length_mm)) == source.along.to - source.along.from

@@ -4,7 +4,8 @@ import json { Json }
 import server/saved_state { Tx }
 import server/store
 import ./access { Job }
-import ./paper { Extent }
+import ./paper { Area, Extent }
+import ./slitting { Section }
 
 // The mill's own number for a reel. There's no lower case, so one reel can't be entered twice under
 // two spellings.
@@ -17,14 +18,42 @@ pub data Stamp is Json { by: Text, at: Moment }
 
 fn stamp(tx: Tx) -> Stamp { Stamp { by: tx.user_id, at: tx.now } }
 
-pub data Reel { width_mm: Extent, length_mm: Extent, registered: Stamp }
+// The rolls that a cut made have rows of their own, so it keeps just the trim.
+pub data Cut { trim: List<Area>, recorded: Stamp }
 
-pub type State { pub readonly reels: store.Table<Text, Reel> = store.Table() }
+pub data Reel { width_mm: Extent, length_mm: Extent, registered: Stamp, cut: Cut? = none }
+
+pub fn Reel.area(self) -> Area { paper.whole_reel(@width_mm, @length_mm) }
+
+// What a cut divides: a reel, or else one of that reel's rolls.
+pub data Source { reel: Text, roll: Text? = none }
+
+fn Source.key(self) -> (Text, Text) { (@reel, @roll else "") }
+
+pub data Roll { source: Source, area: Area, customer: Text? }
+
+pub data RollIndexes { source: store.Index<(Text, Text)> }
+
+pub RollIndexes is store.Indexes<Text, Roll> {
+  fn add_keys(edit self, _id: Text, roll: Roll) { @source.add(roll.source.key()) }
+}
+
+pub type State {
+  pub readonly reels: store.Table<Text, Reel> = store.Table(),
+  pub readonly rolls: store.Table<Text, Roll, store.InMemory, RollIndexes> = store.Table(),
+}
+
 pub State is store.Tables
 
 pub const database = saved_state.Database<State>.new()
 
 pub fn State.reel(self, id: Str) -> Reel { error.found(@reels.get(id)) }
+pub fn State.roll(self, id: Str) -> Roll { error.found(@rolls.get(id)) }
+
+// In the order of the layout.
+pub fn State.rolls_cut_from(self, source: Source) -> List<(Text, Roll)> {
+  @rolls.all_with_key(it => it.source, source.key()).to_list()
+}
 
 pub fn State.register_reel(edit self, tx: Tx, id: ReelId, width_mm: Extent, length_mm: Extent) {
   if @reels.has(id) {
@@ -34,16 +63,59 @@ pub fn State.register_reel(edit self, tx: Tx, id: ReelId, width_mm: Extent, leng
   @reels.insert(id, Reel { width_mm, length_mm, registered: stamp(tx) })
 }
 
+pub fn State.cut_reel(edit self, edit tx: Tx, id: Str, sections: [Section]) {
+  var reel = @reel(id)
+  if reel.cut is not none {
+    fail error.conflict("It has already been cut.", code: "already_cut")
+  }
+
+  reel.cut = @add_pieces(edit tx, Source { reel: id }, reel.area(), sections)
+  @reels.put(id, reel)
+}
+
+// Adds the rolls of a layout, and returns the cut for the caller to save with its source.
+fn State.add_pieces(
+  edit self,
+  edit tx: Tx,
+  source: Source,
+  area: Area,
+  sections: [Section],
+) -> Cut {
+  pieces = slitting.divide(area, sections) catch mismatch { fail mismatch.error() }
+  var trim = List<Area>()
+  for piece in pieces {
+    match piece.strip.kind {
+      :roll => @rolls.insert(tx.new_id(), Roll {
+        source,
+        area: piece.area,
+        customer: piece.strip.customer,
+      })
+      :trim => trim.push(piece.area)
+    }
+  }
+
+  Cut { trim, recorded: stamp(tx) }
+}
+
 pub State is saved_state.Stored {
   // This runs after every change. If a rule is broken, nothing is saved.
   fn rules(before: State, after: State, edit tx: Tx) {
-    State { reels } = after
+    State { reels, rolls } = after
 
-    reels_are_final = reels.all_old_rows(before.reels, _ => false)
+    reels_are_final = reels.all_changes(before.reels, (_, old_reel, new_reel) => {
+      was = old_reel else return true
+      was.cut is none and new_reel is some(reel) and Reel { ..reel, cut: none } == was
+    })
+
     kept_reels = tx.keeps_rule("a reel's record is never rewritten", reels_are_final)
     proved require kept_reels
 
+    rolls_are_final = rolls.all_old_rows(before.rolls, _ => false)
+    kept_rolls = tx.keeps_rule("a roll's record is never rewritten", rolls_are_final)
+    proved require kept_rolls
+
     by_right_job = reels.all_changes(before.reels, (_, _, _) => tx.role == Job.planner.role)
+      and rolls.all_changes(before.rolls, (_, _, _) => tx.role == Job.planner.role)
     tx.guard_rule("each change is made by someone whose job it is", by_right_job)
   }
 }

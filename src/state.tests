@@ -3,10 +3,15 @@
 
 const signed = Stamp { by: "pat", at: Moment.epoch() }
 const reel = Reel { width_mm: 100, length_mm: 1000, registered: signed }
+const cut = Cut { trim: [], recorded: signed }
+const roll = Roll { source: Source { reel: "CUT" }, area: reel.area(), customer: none }
 
+// Reel A is whole, and reel CUT has become roll 1.
 fn sample() -> State {
   var state = State {}
   state.reels.put("A", reel)
+  state.reels.put("CUT", Reel { ..reel, cut })
+  state.rolls.put("1", roll)
   state
 }
 
@@ -30,6 +35,13 @@ test "a reel's record is never rewritten" {
   rule = "a reel's record is never rewritten"
   expect broken_by(:planner, state => state.reels.remove("A")) == rule
   expect broken_by(:planner, state => state.reels.put("A", Reel { ..reel, width_mm: 99 })) == rule
+  expect broken_by(:planner, state => state.reels.put("CUT", reel)) == rule
+}
+
+test "a roll's record is never rewritten" {
+  rule = "a roll's record is never rewritten"
+  expect broken_by(:planner, state => state.rolls.remove("1")) == rule
+  expect broken_by(:planner, state => state.rolls.put("1", Roll { ..roll, customer: "Bo" })) == rule
 }
 
 test "each change is made by someone whose job it is" {

@@ -1,0 +1,56 @@
+// The routes that record and show cuts.
+import error
+import json { Json }
+import server/http { Created, Reply, Request, Response, SignedIn }
+import server/verbs { Verbs }
+import ./access { Planner }
+import ./paper { Span }
+import ./rolls { RollView }
+import ./slitting { Section }
+import ./state { database, Cut, Source, Stamp, State }
+
+pub fn add_routes(edit router: http.Router<Text>) {
+  router.with(http.Options { max_body: 2 << 20 }, group => {
+    group.write("POST /reels/:id/cut", cut_reel)
+  })
+
+  router.read("GET /reels/:id/cut", show_reel_cut)
+}
+
+const max_pieces = 2000
+
+type Sections = List<Section>
+  where it.size <= max_pieces and it.sum(section => section.strips.size) <= max_pieces,
+    "can make at most 2,000 pieces"
+
+data Layout is Json { sections: Sections }
+
+data TrimView { across_mm: Span, along_mm: Span }
+data CutView { rolls: List<RollView>, trim: List<TrimView>, recorded: Stamp }
+CutView is Json { writes_null = true }
+
+fn view(state: State, source: Source, cut: Cut) -> CutView {
+  CutView {
+    rolls: state.rolls_cut_from(source).map(((id, roll)) => rolls.view(id, roll)),
+    trim: cut.trim.map(area => TrimView { across_mm: area.across, along_mm: area.along }),
+    recorded: cut.recorded,
+  }
+}
+
+fn not_cut() -> error.Error { error.new(404, "It hasn't been cut.", code: "not_cut") }
+
+fn view_reel_cut(state: State, id: Str) -> CutView {
+  cut = state.reel(id).cut else fail not_cut()
+  view(state, Source { reel: id }, cut)
+}
+
+fn cut_reel(planner: Planner, request: Request, id: Str, layout: Layout) -> Response {
+  database.write(request, planner.caller, (state, tx) => {
+    state.cut_reel(edit tx, id, layout.sections)
+    Created(view_reel_cut(state, id)).respond()
+  })
+}
+
+fn show_reel_cut(_: SignedIn<Text>, request: Request, id: Str) -> CutView {
+  database.read(request, state => view_reel_cut(state, id))
+}

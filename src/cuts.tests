@@ -1,0 +1,83 @@
+import server/scenarios
+import ./mill { add_reel, clerk, cut, planner, refusal, roll, roll_ids, section, trim, with_server }
+
+with scenarios
+
+test "a reel is cut into rolls and trim" {
+  with_server(() => {
+    _ = add_reel("R-1")
+    expect refusal(clerk().get("/reels/R-1/cut")) == "404 not_cut"
+
+    made = planner().post(
+      "/reels/R-1/cut",
+      """
+        \{"sections": [
+          \{"length_mm": 400, "strips": [
+            \{"kind": "trim", "width_mm": 5},
+            \{"kind": "roll", "width_mm": 35, "customer": "Acme"},
+            \{"kind": "roll", "width_mm": 60}]},
+          \{"length_mm": 600, "strips": [\{"kind": "roll", "width_mm": 100}]}]}
+        """,
+    )
+
+    expect made.status() == 201 and made.int_at("rolls.size") == 3
+    expect made.json_at("trim")
+      == `[{"across_mm":{"from":0,"to":5},"along_mm":{"from":0,"to":400}}]`
+    expect made.text_at("rolls.0.customer") == "Acme"
+    expect made.int_at("rolls.0.width_mm") == 35 and made.int_at("rolls.0.length_mm") == 400
+    expect made.json_at("rolls.1.across_mm") == `{"from":40,"to":100}`
+    expect made.json_at("rolls.2.along_mm") == `{"from":400,"to":1000}`
+
+    expect clerk().get("/reels/R-1/cut").body == made.body
+    expect clerk().get("/rolls/{roll_ids(made)[1]}").body == made.json_at("rolls.1")
+    expect clerk().get("/reels/R-1").json_at("is_cut") == "true"
+  })
+}
+
+test "a layout that doesn't add up is refused, and saves nothing" {
+  with_server(() => {
+    _ = add_reel("R-1")
+    narrow = cut("/reels/R-1", [section(400, [roll(100)]), section(600, [roll(90), trim(9)])])
+    expect refusal(narrow) == "422 widths_mismatch"
+    expect narrow.text_at("message")
+      == "The strips of sections[1] add up to 99 mm, but the width is 100 mm."
+
+    expect refusal(cut("/reels/R-1", [section(1001, [roll(100)])])) == "422 lengths_mismatch"
+    expect refusal(cut("/reels/R-1", [])) == "422 lengths_mismatch"
+    expect roll_ids(cut("/reels/R-1", [section(1000, [roll(100)])])).size == 1
+  })
+}
+
+test "a strip needs a kind and a whole, positive width, and trim has no customer" {
+  with_server(() => {
+    _ = add_reel("R-1")
+    for strips in [
+      `{"width_mm":100}`,
+      `{"kind":"roll","width_mm":100},{"kind":"trim","width_mm":0}`,
+      `{"kind":"roll","width_mm":101},{"kind":"trim","width_mm":-1}`,
+      `{"kind":"roll","width_mm":99.5},{"kind":"trim","width_mm":0.5}`,
+      `{"kind":"trim","width_mm":100,"customer":"Acme"}`,
+    ] {
+      body = "\{\"sections\":[\{\"length_mm\":1000,\"strips\":[{strips}]}]}"
+      expect planner().post("/reels/R-1/cut", body).status() == 400
+    }
+  })
+}
+
+test "a reel is cut only once, even if it all went to trim" {
+  with_server(() => {
+    expect cut("/reels/R-1", [section(1000, [trim(100)])]).status() == 404
+    _ = add_reel("R-1")
+    expect cut("/reels/R-1", [section(1000, [trim(100)])]).status() == 201
+    expect refusal(cut("/reels/R-1", [section(1000, [roll(100)])])) == "409 already_cut"
+  })
+}
+
+test "a cut makes at most 2,000 pieces" {
+  with_server(() => {
+    _ = add_reel("R-1", width: 2001)
+    expect cut("/reels/R-1", [section(1000, List.filled(2001, trim(1)))]).status() == 400
+    expect cut("/reels/R-1", [section(1000, List.filled(1999, trim(1)) + [roll(2)])]).status()
+      == 201
+  })
+}
