@@ -12,9 +12,11 @@ import ./state { database, Cut, Source, Stamp, State }
 pub fn add_routes(edit router: http.Router<Text>) {
   router.with(http.Options { max_body: 2 << 20 }, group => {
     group.write("POST /reels/:id/cut", cut_reel)
+    group.write("POST /rolls/:id/cut", cut_roll)
   })
 
   router.read("GET /reels/:id/cut", show_reel_cut)
+  router.read("GET /rolls/:id/cut", show_roll_cut)
 }
 
 const max_pieces = 2000
@@ -44,6 +46,12 @@ fn view_reel_cut(state: State, id: Str) -> CutView {
   view(state, Source { reel: id }, cut)
 }
 
+fn view_roll_cut(state: State, id: Str) -> CutView {
+  roll = state.roll(id)
+  :cut(cut) = roll.fate else fail not_cut()
+  view(state, Source { reel: roll.source.reel, roll: id }, cut)
+}
+
 fn cut_reel(planner: Planner, request: Request, id: Str, layout: Layout) -> Response {
   database.write(request, planner.caller, (state, tx) => {
     state.cut_reel(edit tx, id, layout.sections)
@@ -51,6 +59,17 @@ fn cut_reel(planner: Planner, request: Request, id: Str, layout: Layout) -> Resp
   })
 }
 
+fn cut_roll(planner: Planner, request: Request, id: Str, layout: Layout) -> Response {
+  database.write(request, planner.caller, (state, tx) => {
+    state.cut_roll(edit tx, id, layout.sections)
+    Created(view_roll_cut(state, id)).respond()
+  })
+}
+
 fn show_reel_cut(_: SignedIn<Text>, request: Request, id: Str) -> CutView {
   database.read(request, state => view_reel_cut(state, id))
+}
+
+fn show_roll_cut(_: SignedIn<Text>, request: Request, id: Str) -> CutView {
+  database.read(request, state => view_roll_cut(state, id))
 }

@@ -81,3 +81,30 @@ test "a cut makes at most 2,000 pieces" {
       == 201
   })
 }
+
+test "a roll is cut again, and its pieces are placed on the parent reel" {
+  with_server(() => {
+    _ = add_reel("R-1")
+    first = cut("/reels/R-1", [section(400, [trim(100)]), section(600, [trim(10), roll(90)])])
+    parent = roll_ids(first)[0]
+    path = "/rolls/{parent}"
+    expect refusal(clerk().get("{path}/cut")) == "404 not_cut"
+
+    // The layout has to fit the roll, and not the reel.
+    expect refusal(cut(path, [section(600, [roll(100)])])) == "422 widths_mismatch"
+    expect refusal(cut(path, [section(1000, [roll(90)])])) == "422 lengths_mismatch"
+
+    layout = [section(100, [trim(90)]), section(500, [trim(5), roll(85)])]
+    second = cut(path, layout)
+    expect second.status() == 201 and second.int_at("rolls.size") == 1
+    expect second.text_at("rolls.0.parent_roll") == parent
+      and second.text_at("rolls.0.reel") == "R-1"
+    expect second.json_at("rolls.0.across_mm") == `{"from":15,"to":100}`
+    expect second.json_at("rolls.0.along_mm") == `{"from":500,"to":1000}`
+
+    expect clerk().get("{path}/cut").body == second.body
+    expect clerk().get(path).text_at("status") == "cut"
+    expect roll_ids(clerk().get("/reels/R-1/cut")) == [parent]
+    expect refusal(cut(path, layout)) == "409 already_cut"
+  })
+}

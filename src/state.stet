@@ -30,7 +30,21 @@ pub data Source { reel: Text, roll: Text? = none }
 
 fn Source.key(self) -> (Text, Text) { (@reel, @roll else "") }
 
-pub data Roll { source: Source, area: Area, customer: Text? }
+// What has become of a roll. It leaves stock only once.
+pub type Fate = in_stock | cut(Cut)
+
+pub data Roll { source: Source, area: Area, customer: Text?, fate: Fate = :in_stock }
+
+fn Roll.check_in_stock(self) {
+  match @fate {
+    :in_stock => {}
+    :cut(_) => fail already_cut()
+  }
+}
+
+fn already_cut() -> error.Error {
+  error.conflict("It has already been cut.", code: "already_cut")
+}
 
 pub data RollIndexes { source: store.Index<(Text, Text)> }
 
@@ -65,12 +79,18 @@ pub fn State.register_reel(edit self, tx: Tx, id: ReelId, width_mm: Extent, leng
 
 pub fn State.cut_reel(edit self, edit tx: Tx, id: Str, sections: [Section]) {
   var reel = @reel(id)
-  if reel.cut is not none {
-    fail error.conflict("It has already been cut.", code: "already_cut")
-  }
+  if reel.cut is not none { fail already_cut() }
 
   reel.cut = @add_pieces(edit tx, Source { reel: id }, reel.area(), sections)
   @reels.put(id, reel)
+}
+
+pub fn State.cut_roll(edit self, edit tx: Tx, id: Str, sections: [Section]) {
+  var roll = @roll(id)
+  roll.check_in_stock()
+  source = Source { reel: roll.source.reel, roll: id }
+  roll.fate = :cut(@add_pieces(edit tx, source, roll.area, sections))
+  @rolls.put(id, roll)
 }
 
 // Adds the rolls of a layout, and returns the cut for the caller to save with its source.
@@ -110,8 +130,13 @@ pub State is saved_state.Stored {
     kept_reels = tx.keeps_rule("a reel's record is never rewritten", reels_are_final)
     proved require kept_reels
 
-    rolls_are_final = rolls.all_old_rows(before.rolls, _ => false)
-    kept_rolls = tx.keeps_rule("a roll's record is never rewritten", rolls_are_final)
+    rolls_are_final = rolls.all_changes(before.rolls, (_, old_roll, new_roll) => {
+      roll = new_roll else return false
+      was = old_roll else return roll.fate is :in_stock
+      was.fate is :in_stock and Roll { ..roll, fate: :in_stock } == was
+    })
+
+    kept_rolls = tx.keeps_rule("a roll only changes by leaving stock", rolls_are_final)
     proved require kept_rolls
 
     by_right_job = reels.all_changes(before.reels, (_, _, _) => tx.role == Job.planner.role)

@@ -4,13 +4,14 @@
 const signed = Stamp { by: "pat", at: Moment.epoch() }
 const reel = Reel { width_mm: 100, length_mm: 1000, registered: signed }
 const cut = Cut { trim: [], recorded: signed }
-const roll = Roll { source: Source { reel: "CUT" }, area: reel.area(), customer: none }
+const roll = Roll { source: Source { reel: "CUT", roll: "OLD" }, area: reel.area(), customer: none }
 
-// Reel A is whole, and reel CUT has become roll 1.
+// Reel A is whole, and reel CUT has become roll OLD and then roll 1.
 fn sample() -> State {
   var state = State {}
   state.reels.put("A", reel)
   state.reels.put("CUT", Reel { ..reel, cut })
+  state.rolls.put("OLD", Roll { ..roll, source: Source { reel: "CUT" }, fate: :cut(cut) })
   state.rolls.put("1", roll)
   state
 }
@@ -38,8 +39,11 @@ test "a reel's record is never rewritten" {
   expect broken_by(:planner, state => state.reels.put("CUT", reel)) == rule
 }
 
-test "a roll's record is never rewritten" {
-  rule = "a roll's record is never rewritten"
+test "a roll only changes by leaving stock" {
+  rule = "a roll only changes by leaving stock"
+  expect broken_by(:planner, state => state.rolls.put("OLD", roll)) == rule
+  expect broken_by(:planner, state => state.rolls.put("2", Roll { ..roll, fate: :cut(cut) }))
+    == rule
   expect broken_by(:planner, state => state.rolls.remove("1")) == rule
   expect broken_by(:planner, state => state.rolls.put("1", Roll { ..roll, customer: "Bo" })) == rule
 }
