@@ -28,3 +28,22 @@ pub fn whole_reel(width: Extent, length: Extent) -> Area {
 pub fn Area.contains(self, position: Position) -> Bool {
   @across.from <= position.across < @across.to and @along.from <= position.along < @along.to
 }
+
+// Whether `pieces` cover all of this area and nothing else, without overlapping.
+pub fn Area.is_filled_by(self, pieces: [Area]) -> Bool {
+  for index, piece in pieces {
+    if not (@across.encloses(piece.across) and @along.encloses(piece.along)) { return false }
+    if pieces[..index].any(earlier => earlier.overlaps(piece)) { return false }
+  }
+
+  pieces.sum(piece => piece.square_mm()) == @square_mm()
+}
+
+fn Span.encloses(self, other: Span) -> Bool { @from <= other.from and other.to <= @to }
+fn Span.overlaps(self, other: Span) -> Bool { @from < other.to and other.from < @to }
+
+fn Area.overlaps(self, other: Area) -> Bool {
+  @across.overlaps(other.across) and @along.overlaps(other.along)
+}
+
+fn Area.square_mm(self) -> Int { @across.size() * @along.size() }

@@ -48,6 +48,41 @@ test "a roll only changes by leaving stock" {
   expect broken_by(:planner, state => state.rolls.put("1", Roll { ..roll, customer: "Bo" })) == rule
 }
 
+// Saves a cut of reel A, which is 100 wide, whose pieces each have these bounds across it.
+fn save_cut(edit state: State, rolls: [(Int, Int)], trim: [(Int, Int)]) {
+  state.reels.put("A", Reel {
+    ..reel,
+    cut: Cut { trim: trim.map(bounds => strip(bounds)), recorded: signed },
+  })
+
+  for index, bounds in rolls {
+    state.rolls.put("A{index}", Roll { ..roll, source: Source { reel: "A" }, area: strip(bounds) })
+  }
+}
+
+fn strip(bounds: (Int, Int)) -> Area {
+  Area { ..reel.area(), across: paper.Span { from: bounds.0, to: bounds.1 } }
+}
+
+test "rolls and trim add up exactly to what was cut" {
+  rule = "rolls and trim add up exactly to what was cut"
+  expect broken_by(:planner, state => save_cut(edit state, [(0, 90)], [(90, 100)])) == ""
+  expect broken_by(:planner, state => save_cut(edit state, [(0, 90)], [(91, 100)])) == rule
+  expect broken_by(:planner, state => save_cut(edit state, [(0, 90)], [(89, 99)])) == rule
+  expect broken_by(:planner, state => save_cut(edit state, [(0, 90)], [(91, 101)])) == rule
+  expect broken_by(:planner, state => save_cut(edit state, [], [])) == rule
+
+  // A roll that's cut into nothing, one added to an old cut, and one from an uncut reel.
+  expect broken_by(:planner, state => state.rolls.put("1", Roll { ..roll, fate: :cut(cut) }))
+    == rule
+  expect broken_by(:planner, state => state.rolls.put("2", roll)) == rule
+  expect broken_by(:planner, state => state.rolls.put("2", Roll {
+    ..roll,
+    source: Source { reel: "A" },
+  })) == rule
+}
+
 test "each change is made by someone whose job it is" {
   expect_only(:planner, state => state.reels.put("B", reel))
+  expect_only(:planner, state => save_cut(edit state, [(0, 100)], []))
 }
