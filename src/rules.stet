@@ -1,0 +1,68 @@
+// The rules that every change has to pass, whichever route makes it.
+part of state
+
+pub State is saved_state.Stored {
+  // This runs after every change. If a rule is broken, nothing is saved.
+  fn rules(before: State, after: State, edit tx: Tx) {
+    State { reels, rolls } = after
+
+    reels_are_final = reels.all_changes(before.reels, (_, old_reel, new_reel) => {
+      was = old_reel else return true
+      was.cut is none and new_reel is some(reel) and Reel { ..reel, cut: none } == was
+    })
+
+    kept_reels = tx.keeps_rule("a reel's record is never rewritten", reels_are_final)
+    proved require kept_reels
+
+    rolls_are_final = rolls.all_changes(before.rolls, (_, old_roll, new_roll) => {
+      roll = new_roll else return false
+      was = old_roll else return roll.fate is :in_stock
+      was.fate is :in_stock and Roll { ..roll, fate: :in_stock } == was
+    })
+
+    kept_rolls = tx.keeps_rule("a roll only changes by leaving stock", rolls_are_final)
+    proved require kept_rolls
+
+    adds_up = sources_changed(before, after).all(source => after.is_cut_exactly(source))
+    tx.guard_rule("rolls and trim add up exactly to what was cut", adds_up)
+
+    by_right_job = reels.all_changes(before.reels, (_, _, _) => tx.role == Job.planner.role)
+      and rolls.all_changes(before.rolls, (_, _, _) => tx.role == Job.planner.role)
+    tx.guard_rule("each change is made by someone whose job it is", by_right_job)
+  }
+}
+
+// The area of a reel or a roll and how it was cut, or none if it hasn't been.
+fn State.find_cut(self, source: Source) -> (Area, Cut)? {
+  if source.roll is some(id) {
+    roll = try @rolls.get(id)
+    :cut(cut) = roll.fate else return none
+    if roll.source.reel == source.reel { (roll.area, cut) } else { none }
+  } else {
+    reel = try @reels.get(source.reel)
+    (reel.area(), try reel.cut)
+  }
+}
+
+fn State.is_cut_exactly(self, source: Source) -> Bool {
+  (area, cut) = @find_cut(source) else return false
+  area.is_filled_by(@rolls_cut_from(source).map(((_, roll)) => roll.area) + cut.trim)
+}
+
+// The reels and rolls that a change has cut, or has added a roll to.
+fn sources_changed(before: State, after: State) -> Set<Source> {
+  var sources = Set<Source>()
+  _ = after.reels.all_changes(before.reels, (id, _, reel) => {
+    if reel?.cut is not none { sources.add(Source { reel: id }) }
+    true
+  })
+
+  _ = after.rolls.all_changes(before.rolls, (id, old_roll, new_roll) => {
+    roll = new_roll else return true
+    if old_roll is none { sources.add(roll.source) }
+    if roll.fate is :cut(_) { sources.add(Source { reel: roll.source.reel, roll: id }) }
+    true
+  })
+
+  sources
+}
