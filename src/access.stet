@@ -31,3 +31,13 @@ pub Planner is verbs.Caller<Text> {
     Planner { caller: by }
   }
 }
+
+pub check Inspector { pub caller: SignedIn<Text> }
+
+pub Inspector is verbs.Caller<Text> {
+  checks = ["inspector"]
+  fn admit(take by: SignedIn<Text>, _given: (), edit _tx: NoDatabase) -> Inspector {
+    permit(by, :inspector)
+    Inspector { caller: by }
+  }
+}

@@ -9,6 +9,7 @@ import server/http
 import server/saved_state
 import ./access
 import ./cuts
+import ./defects
 import ./reels
 import ./rolls
 import ./state { database }
@@ -17,6 +18,7 @@ fn add_routes(edit router: http.Router<Text>, staff_file: Path) {
   reels.add_routes(edit router)
   cuts.add_routes(edit router)
   rolls.add_routes(edit router)
+  defects.add_routes(edit router)
   router.health("/healthz", () => true)
   router.background(() => config.reload_tokens(staff_file, 1s))
 }

@@ -48,3 +48,8 @@ pub fn cut(source: Str, sections: List<Section>) -> Reply {
 pub fn roll_ids(reply: Reply, list: Str = "rolls") -> List<Text> {
   List.filled_by(reply.int_at("{list}.size"), index => reply.text_at("{list}.{index}.id"))
 }
+
+pub fn flag(reel: Str, across: Int, along: Int) -> Reply {
+  body = json.object().put("across_mm", across).put("along_mm", along).finish()
+  inspector().post("/reels/{reel}/defects", body)
+}

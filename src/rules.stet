@@ -4,7 +4,7 @@ part of state
 pub State is saved_state.Stored {
   // This runs after every change. If a rule is broken, nothing is saved.
   fn rules(before: State, after: State, edit tx: Tx) {
-    State { reels, rolls } = after
+    State { reels, rolls, defects } = after
 
     reels_are_final = reels.all_changes(before.reels, (_, old_reel, new_reel) => {
       was = old_reel else return true
@@ -23,11 +23,16 @@ pub State is saved_state.Stored {
     kept_rolls = tx.keeps_rule("a roll only changes by leaving stock", rolls_are_final)
     proved require kept_rolls
 
+    defects_are_final = defects.all_old_rows(before.defects, _ => false)
+    kept_defects = tx.keeps_rule("a defect's record is never rewritten", defects_are_final)
+    proved require kept_defects
+
     adds_up = sources_changed(before, after).all(source => after.is_cut_exactly(source))
     tx.guard_rule("rolls and trim add up exactly to what was cut", adds_up)
 
     by_right_job = reels.all_changes(before.reels, (_, _, _) => tx.role == Job.planner.role)
       and rolls.all_changes(before.rolls, (_, _, _) => tx.role == Job.planner.role)
+      and defects.all_changes(before.defects, (_, _, _) => tx.role == Job.inspector.role)
     tx.guard_rule("each change is made by someone whose job it is", by_right_job)
   }
 }

@@ -6,7 +6,7 @@ import json { Json }
 import server/saved_state { Tx }
 import server/store
 import ./access { Job }
-import ./paper { Area, Extent }
+import ./paper { Area, Extent, Position }
 import ./slitting { Section }
 
 // The mill's own number for a reel. There's no lower case, so one reel can't be entered twice under
@@ -54,9 +54,31 @@ pub RollIndexes is store.Indexes<Text, Roll> {
   fn add_keys(edit self, _id: Text, roll: Roll) { @source.add(roll.source.key()) }
 }
 
+pub data Defect {
+  reel: Text,
+  position: Position,
+  description: Text,
+  flagged: Stamp,
+  cleared: Stamp? = none,
+}
+
+// Both are by reel, and `open` leaves out the defects that have been cleared.
+pub data DefectIndexes { reel: store.Index<Text>, open: store.Index<Text> }
+
+pub DefectIndexes is store.Indexes<Text, Defect> {
+  fn add_keys(edit self, _id: Text, defect: Defect) {
+    @reel.add(defect.reel)
+    if defect.cleared is none { @open.add(defect.reel) }
+  }
+}
+
+// This keeps it quick to work out a reel's holds.
+const max_open_defects = 10_000
+
 pub type State {
   pub readonly reels: store.Table<Text, Reel> = store.Table(),
   pub readonly rolls: store.Table<Text, Roll, store.InMemory, RollIndexes> = store.Table(),
+  pub readonly defects: store.Table<Text, Defect, store.InMemory, DefectIndexes> = store.Table(),
 }
 
 pub State is store.Tables
@@ -65,6 +87,7 @@ pub const database = saved_state.Database<State>.new()
 
 pub fn State.reel(self, id: Str) -> Reel { error.found(@reels.get(id)) }
 pub fn State.roll(self, id: Str) -> Roll { error.found(@rolls.get(id)) }
+pub fn State.defect(self, id: Str) -> Defect { error.found(@defects.get(id)) }
 
 // In the order of the layout.
 pub fn State.rolls_cut_from(self, source: Source) -> List<(Text, Roll)> {
@@ -117,4 +140,33 @@ fn State.add_pieces(
   }
 
   Cut { trim, recorded: stamp(tx) }
+}
+
+// Returns the new defect's id.
+pub fn State.flag_defect(
+  edit self,
+  edit tx: Tx,
+  reel_id: Str,
+  position: Position,
+  description: Str,
+) -> Text {
+  reel = @reel(reel_id)
+  if not reel.area().contains(position) {
+    fail error.new(
+      422,
+      "Positions on this reel go up to {reel.width_mm - 1} mm across and {reel.length_mm - 1} mm along.",
+      code: "off_reel",
+    )
+  }
+
+  if @defects.count_by(it => it.open, reel_id) >= max_open_defects {
+    fail error.conflict(
+      "This reel already has {max_open_defects} open defects.",
+      code: "too_many_defects",
+    )
+  }
+
+  id = tx.new_id()
+  @defects.insert(id, Defect { reel: reel_id, position, description, flagged: stamp(tx) })
+  id
 }

@@ -6,6 +6,13 @@ const reel = Reel { width_mm: 100, length_mm: 1000, registered: signed }
 const cut = Cut { trim: [], recorded: signed }
 const roll = Roll { source: Source { reel: "CUT", roll: "OLD" }, area: reel.area(), customer: none }
 
+const defect = Defect {
+  reel: "A",
+  position: Position { across: 5, along: 5 },
+  description: "",
+  flagged: signed,
+}
+
 // Reel A is whole, and reel CUT has become roll OLD and then roll 1.
 fn sample() -> State {
   var state = State {}
@@ -13,6 +20,7 @@ fn sample() -> State {
   state.reels.put("CUT", Reel { ..reel, cut })
   state.rolls.put("OLD", Roll { ..roll, source: Source { reel: "CUT" }, fate: :cut(cut) })
   state.rolls.put("1", roll)
+  state.defects.put("open", defect)
   state
 }
 
@@ -46,6 +54,13 @@ test "a roll only changes by leaving stock" {
     == rule
   expect broken_by(:planner, state => state.rolls.remove("1")) == rule
   expect broken_by(:planner, state => state.rolls.put("1", Roll { ..roll, customer: "Bo" })) == rule
+}
+
+test "a defect's record is never rewritten" {
+  rule = "a defect's record is never rewritten"
+  expect broken_by(:inspector, state => state.defects.remove("open")) == rule
+  expect broken_by(:inspector, state => state.defects.put("open", Defect { ..defect, reel: "CUT" }))
+    == rule
 }
 
 // Saves a cut of reel A, which is 100 wide, whose pieces each have these bounds across it.
@@ -85,4 +100,16 @@ test "rolls and trim add up exactly to what was cut" {
 test "each change is made by someone whose job it is" {
   expect_only(:planner, state => state.reels.put("B", reel))
   expect_only(:planner, state => save_cut(edit state, [(0, 100)], []))
+  expect_only(:inspector, state => state.defects.put("new", defect))
+}
+
+test "a reel has at most 10,000 open defects" {
+  var state = sample(), tx = saved_state.fake_tx("ida", Moment.epoch())
+  for _ in 0..10_000 { _ = state.flag_defect(edit tx, "CUT", defect.position, "") }
+  expect state.flag_defect(edit tx, "CUT", defect.position, "") fails error.Error {
+    status: 409,
+    ..,
+  }
+
+  _ = state.flag_defect(edit tx, "A", defect.position, "")
 }

@@ -1,0 +1,31 @@
+import server/scenarios
+import ./mill { add_reel, clerk, flag, inspector, refusal, with_server }
+
+with scenarios
+
+test "a defect is flagged by its position on a reel" {
+  with_server(() => {
+    for id in ["R-1", "R-2"] { _ = add_reel(id) }
+    body = `{"across_mm":30,"along_mm":700,"description":"hole"}`
+    defect = inspector().post("/reels/R-1/defects", body)
+    expect defect.status() == 201 and defect.text_at("description") == "hole"
+    expect defect.int_at("across_mm") == 30 and defect.int_at("along_mm") == 700
+    expect defect.text_at("flagged.by") == "ida" and defect.json_at("cleared") == "null"
+
+    expect clerk().get("/defects/{defect.text_at("id")}").body == defect.body
+    expect clerk().get("/reels/R-1/defects").json_at("items") == "[{defect.body}]"
+    expect clerk().get("/reels/R-2/defects").int_at("items.size") == 0
+    expect clerk().get("/reels/R-3/defects").status() == 404
+  })
+}
+
+test "a defect has to be on the reel" {
+  with_server(() => {
+    _ = add_reel("R-1")
+    expect flag("R-1", 0, 0).status() == 201 and flag("R-1", 99, 999).status() == 201
+    expect refusal(flag("R-1", 100, 0)) == "422 off_reel"
+    expect refusal(flag("R-1", 0, 1000)) == "422 off_reel"
+    expect flag("R-1", -1, 0).status() == 400 and flag("R-1", 0, -1).status() == 400
+    expect flag("R-2", 0, 0).status() == 404
+  })
+}
