@@ -4,6 +4,7 @@ import json { Json }
 import server/http { Created, Reply, Request, Response, SignedIn }
 import server/verbs { Verbs }
 import ./access { Planner }
+import ./holds { Holds }
 import ./paper { Span }
 import ./rolls { RollView }
 import ./slitting { Section }
@@ -32,8 +33,9 @@ data CutView { rolls: List<RollView>, trim: List<TrimView>, recorded: Stamp }
 CutView is Json { writes_null = true }
 
 fn view(state: State, source: Source, cut: Cut) -> CutView {
+  var finder = Holds(state)
   CutView {
-    rolls: state.rolls_cut_from(source).map(((id, roll)) => rolls.view(id, roll)),
+    rolls: state.rolls_cut_from(source).map(((id, roll)) => rolls.view(edit finder, id, roll)),
     trim: cut.trim.map(area => TrimView { across_mm: area.across, along_mm: area.along }),
     recorded: cut.recorded,
   }

@@ -2,8 +2,9 @@
 import json { Json }
 import server/http { Request, SignedIn }
 import server/verbs { Verbs }
+import ./holds { Holds }
 import ./paper { Span }
-import ./state { database, Fate, Roll }
+import ./state { database, Fate, Roll, State }
 
 pub fn add_routes(edit router: http.Router<Text>) { router.read("GET /rolls/:id", show) }
 
@@ -26,11 +27,20 @@ pub data RollView {
   across_mm: Span,
   along_mm: Span,
   status: Status,
+  is_held: Bool,
+  held_by: List<Text>,
 }
 
 pub RollView is Json { writes_null = true }
 
-pub fn view(id: Str, roll: Roll) -> RollView {
+pub fn view(edit finder: Holds, id: Str, roll: Roll) -> RollView {
+  claim every defect_id: Text {
+    result.held_by.has(defect_id) == holds.is_held_by(old finder.state, roll, defect_id)
+  }
+
+  claim result.is_held == (result.held_by.size > 0)
+
+  held_by = finder.on(roll)
   RollView {
     id,
     reel: roll.source.reel,
@@ -41,9 +51,16 @@ pub fn view(id: Str, roll: Roll) -> RollView {
     across_mm: roll.area.across,
     along_mm: roll.area.along,
     status: status_of(roll.fate),
+    is_held: not held_by.is_empty(),
+    held_by,
   }
 }
 
+fn view_one(state: State, id: Str) -> RollView {
+  var finder = Holds(state)
+  view(edit finder, id, state.roll(id))
+}
+
 fn show(_: SignedIn<Text>, request: Request, id: Str) -> RollView {
-  database.read(request, state => view(id, state.roll(id)))
+  database.read(request, state => view_one(state, id))
 }

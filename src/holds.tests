@@ -1,0 +1,70 @@
+import server/scenarios
+import ./mill { add_reel, clerk, cut, flag, roll, roll_ids, section, trim, with_server }
+
+with scenarios
+
+// Cuts a new reel at 10 and 50 across, and at 400 along. The first 10 across are trim.
+fn four_rolls(reel: Str) -> List<Text> {
+  _ = add_reel(reel)
+  strips = [trim(10), roll(40), roll(50)]
+  roll_ids(cut("/reels/{reel}", [section(400, strips), section(600, strips)]))
+}
+
+fn held(ids: [Text]) -> List<Text> {
+  ids.filter(id => clerk().get("/rolls/{id}").json_at("is_held") == "true")
+}
+
+test "a defect holds the roll that contains it, and not its neighbors or another reel's" {
+  with_server(() => {
+    (rolls, others) = (four_rolls("R-1"), four_rolls("R-10"))
+    defect = flag("R-1", 20, 700).text_at("id")
+    expect held(rolls + others) == [rolls[2]]
+    expect clerk().get("/rolls/{rolls[2]}").json_at("held_by") == "[\"{defect}\"]"
+  })
+}
+
+test "a defect right on a cut holds only the roll that starts there" {
+  (across, along, expected) =
+    each((49, 399, 0), (50, 399, 1), (49, 400, 2), (50, 400, 3), (10, 0, 0))
+  with_server(() => {
+    rolls = four_rolls("R-1")
+    _ = flag("R-1", across, along)
+    expect held(rolls) == [rolls[expected]]
+  })
+}
+
+test "a defect in the trim holds nothing" {
+  with_server(() => {
+    rolls = four_rolls("R-1")
+    expect flag("R-1", 9, 0).status() == 201
+    expect held(rolls).is_empty()
+  })
+}
+
+test "a hold reaches every generation, whenever the defect was flagged" {
+  cuts_before_flag = each(0..=3)
+  with_server(() => {
+    _ = add_reel("R-1")
+    var source = "/reels/R-1", rolls = List<Text>(), width = 100
+    for generation in 0..=3 {
+      if generation == cuts_before_flag { _ = flag("R-1", 95, 500) }
+      if generation == 3 { break }
+
+      width -= 20
+      rolls.append(roll_ids(cut(source, [section(1000, [roll(20), roll(width)])])))
+      source = "/rolls/{rolls[rolls.size - 1]}"
+    }
+
+    expect held(rolls) == [rolls[1], rolls[3], rolls[5]]
+  })
+}
+
+test "cutting a defect out of a held roll leaves free rolls" {
+  with_server(() => {
+    rolls = four_rolls("R-1")
+    _ = flag("R-1", 20, 100)
+    layout = [section(100, [roll(40)]), section(1, [trim(40)]), section(299, [roll(40)])]
+    saved = roll_ids(cut("/rolls/{rolls[0]}", layout))
+    expect saved.size == 2 and held(saved).is_empty()
+  })
+}
