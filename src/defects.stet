@@ -9,6 +9,7 @@ import ./state { database, Defect, Stamp }
 
 pub fn add_routes(edit router: http.Router<Text>) {
   router.write("POST /reels/:id/defects", flag_defect)
+  router.write("POST /defects/:id/clear", clear_defect)
   router.read("GET /reels/:id/defects", list)
   router.read("GET /defects/:id", show)
 }
@@ -45,6 +46,13 @@ fn flag_defect(inspector: Inspector, request: Request, id: Str, new: NewDefect) 
   database.write(request, inspector.caller, (state, tx) => {
     defect_id = state.flag_defect(edit tx, id, position, new.description)
     Created(view(defect_id, state.defect(defect_id))).respond()
+  })
+}
+
+fn clear_defect(inspector: Inspector, request: Request, id: Str) -> Response {
+  database.write(request, inspector.caller, (state, tx) => {
+    state.clear_defect(tx, id)
+    http.json_of(200, view(id, state.defect(id)))
   })
 }
 

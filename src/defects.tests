@@ -1,5 +1,5 @@
 import server/scenarios
-import ./mill { add_reel, clerk, flag, inspector, refusal, with_server }
+import ./mill { add_reel, clear, clerk, flag, inspector, planner, refusal, signed_in, with_server }
 
 with scenarios
 
@@ -27,5 +27,22 @@ test "a defect has to be on the reel" {
     expect refusal(flag("R-1", 0, 1000)) == "422 off_reel"
     expect flag("R-1", -1, 0).status() == 400 and flag("R-1", 0, -1).status() == 400
     expect flag("R-2", 0, 0).status() == 404
+  })
+}
+
+test "any inspector can clear a defect, once, and nobody else can" {
+  with_server(() => {
+    _ = add_reel("R-1")
+    id = flag("R-1", 0, 0).text_at("id")
+    for colleague in [planner(), clerk()] {
+      expect refusal(colleague.post("/defects/{id}/clear", "")) == "403 wrong_role"
+    }
+
+    cleared = signed_in("ian").post("/defects/{id}/clear", "")
+    expect cleared.status() == 200
+    expect cleared.text_at("flagged.by") == "ida" and cleared.text_at("cleared.by") == "ian"
+    expect refusal(clear(id)) == "409 already_cleared"
+    expect clerk().get("/reels/R-1/defects").json_at("items") == "[{cleared.body}]"
+    expect clear("unknown").status() == 404
   })
 }

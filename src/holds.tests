@@ -1,5 +1,5 @@
 import server/scenarios
-import ./mill { add_reel, clerk, cut, flag, roll, roll_ids, section, trim, with_server }
+import ./mill { add_reel, clear, clerk, cut, flag, roll, roll_ids, section, trim, with_server }
 
 with scenarios
 
@@ -66,5 +66,16 @@ test "cutting a defect out of a held roll leaves free rolls" {
     layout = [section(100, [roll(40)]), section(1, [trim(40)]), section(299, [roll(40)])]
     saved = roll_ids(cut("/rolls/{rolls[0]}", layout))
     expect saved.size == 2 and held(saved).is_empty()
+  })
+}
+
+test "a roll is held until all of its defects are cleared, even two in one place" {
+  with_server(() => {
+    rolls = four_rolls("R-1")
+    (first, second) = (flag("R-1", 20, 100).text_at("id"), flag("R-1", 20, 100).text_at("id"))
+    _ = clear(first)
+    expect clerk().get("/rolls/{rolls[0]}").json_at("held_by") == "[\"{second}\"]"
+    _ = clear(second)
+    expect held(rolls).is_empty()
   })
 }

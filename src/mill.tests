@@ -53,3 +53,5 @@ pub fn flag(reel: Str, across: Int, along: Int) -> Reply {
   body = json.object().put("across_mm", across).put("along_mm", along).finish()
   inspector().post("/reels/{reel}/defects", body)
 }
+
+pub fn clear(defect: Str) -> Reply { inspector().post("/defects/{defect}/clear", "") }

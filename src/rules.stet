@@ -23,8 +23,14 @@ pub State is saved_state.Stored {
     kept_rolls = tx.keeps_rule("a roll only changes by leaving stock", rolls_are_final)
     proved require kept_rolls
 
-    defects_are_final = defects.all_old_rows(before.defects, _ => false)
-    kept_defects = tx.keeps_rule("a defect's record is never rewritten", defects_are_final)
+    defects_are_final = defects.all_changes(before.defects, (_, old_defect, new_defect) => {
+      was = old_defect else return true
+      was.cleared is none
+        and new_defect is some(defect)
+        and Defect { ..defect, cleared: none } == was
+    })
+
+    kept_defects = tx.keeps_rule("a defect only changes by being cleared", defects_are_final)
     proved require kept_defects
 
     adds_up = sources_changed(before, after).all(source => after.is_cut_exactly(source))

@@ -170,3 +170,16 @@ pub fn State.flag_defect(
   @defects.insert(id, Defect { reel: reel_id, position, description, flagged: stamp(tx) })
   id
 }
+
+pub fn State.clear_defect(edit self, tx: Tx, id: Str) {
+  // Clearing one defect releases none of the others' holds.
+  claim @defects.differs_only_at(old @defects, id)
+
+  var defect = @defect(id)
+  if defect.cleared is not none {
+    fail error.conflict("It has already been cleared.", code: "already_cleared")
+  }
+
+  defect.cleared = stamp(tx)
+  @defects.put(id, defect)
+}

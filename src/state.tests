@@ -21,6 +21,7 @@ fn sample() -> State {
   state.rolls.put("OLD", Roll { ..roll, source: Source { reel: "CUT" }, fate: :cut(cut) })
   state.rolls.put("1", roll)
   state.defects.put("open", defect)
+  state.defects.put("cleared", Defect { ..defect, cleared: signed })
   state
 }
 
@@ -56,8 +57,9 @@ test "a roll only changes by leaving stock" {
   expect broken_by(:planner, state => state.rolls.put("1", Roll { ..roll, customer: "Bo" })) == rule
 }
 
-test "a defect's record is never rewritten" {
-  rule = "a defect's record is never rewritten"
+test "a defect only changes by being cleared" {
+  rule = "a defect only changes by being cleared"
+  expect broken_by(:inspector, state => state.defects.put("cleared", defect)) == rule
   expect broken_by(:inspector, state => state.defects.remove("open")) == rule
   expect broken_by(:inspector, state => state.defects.put("open", Defect { ..defect, reel: "CUT" }))
     == rule
@@ -101,6 +103,7 @@ test "each change is made by someone whose job it is" {
   expect_only(:planner, state => state.reels.put("B", reel))
   expect_only(:planner, state => save_cut(edit state, [(0, 100)], []))
   expect_only(:inspector, state => state.defects.put("new", defect))
+  expect_only(:inspector, state => state.defects.put("open", Defect { ..defect, cleared: signed }))
 }
 
 test "a reel has at most 10,000 open defects" {
