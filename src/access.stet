@@ -41,3 +41,13 @@ pub Inspector is verbs.Caller<Text> {
     Inspector { caller: by }
   }
 }
+
+pub check Clerk { pub caller: SignedIn<Text> }
+
+pub Clerk is verbs.Caller<Text> {
+  checks = ["clerk"]
+  fn admit(take by: SignedIn<Text>, _given: (), edit _tx: NoDatabase) -> Clerk {
+    permit(by, :clerk)
+    Clerk { caller: by }
+  }
+}

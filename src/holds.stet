@@ -30,6 +30,13 @@ pub fn Holds.on(edit self, roll: Roll) -> List<Text> {
   found.filter(defect => roll.area.contains(defect.position)).map(defect => defect.id)
 }
 
+pub fn is_held(state: State, roll: Roll) -> Bool {
+  claim result == any id: Text { is_held_by(state, roll, id) }
+
+  var finder = Holds(state)
+  not finder.on(roll).is_empty()
+}
+
 fn open_defects(state: State, reel: Text) -> List<OpenDefect> {
   claim are_open_defects(state, reel, result)
 

@@ -1,14 +1,9 @@
 import server/scenarios
-import ./mill { add_reel, clear, clerk, cut, flag, roll, roll_ids, section, trim, with_server }
+import ./mill {
+  add_reel, clear, clerk, cut, flag, four_rolls, roll, roll_ids, section, trim, with_server,
+}
 
 with scenarios
-
-// Cuts a new reel at 10 and 50 across, and at 400 along. The first 10 across are trim.
-fn four_rolls(reel: Str) -> List<Text> {
-  _ = add_reel(reel)
-  strips = [trim(10), roll(40), roll(50)]
-  roll_ids(cut("/reels/{reel}", [section(400, strips), section(600, strips)]))
-}
 
 fn held(ids: [Text]) -> List<Text> {
   ids.filter(id => clerk().get("/rolls/{id}").json_at("is_held") == "true")

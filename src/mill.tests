@@ -55,3 +55,12 @@ pub fn flag(reel: Str, across: Int, along: Int) -> Reply {
 }
 
 pub fn clear(defect: Str) -> Reply { inspector().post("/defects/{defect}/clear", "") }
+
+pub fn ship(id: Str) -> Reply { clerk().post("/rolls/{id}/ship", "") }
+
+// Cuts a new reel at 10 and 50 across, and at 400 along. The first 10 across are trim.
+pub fn four_rolls(reel: Str) -> List<Text> {
+  _ = add_reel(reel)
+  strips = [trim(10), roll(40), roll(50)]
+  roll_ids(cut("/reels/{reel}", [section(400, strips), section(600, strips)]))
+}

@@ -1,19 +1,24 @@
 // The routes for rolls.
 import json { Json }
-import server/http { Request, SignedIn }
+import server/http { Request, Response, SignedIn }
 import server/verbs { Verbs }
+import ./access { Clerk }
 import ./holds { Holds }
 import ./paper { Span }
-import ./state { database, Fate, Roll, State }
+import ./state { database, Fate, Roll, Stamp, State }
 
-pub fn add_routes(edit router: http.Router<Text>) { router.read("GET /rolls/:id", show) }
+pub fn add_routes(edit router: http.Router<Text>) {
+  router.read("GET /rolls/:id", show)
+  router.write("POST /rolls/:id/ship", ship_roll)
+}
 
-pub type Status = in_stock | cut
+pub type Status = in_stock | cut | shipped
 
 fn status_of(fate: Fate) -> Status {
   match fate {
     :in_stock => :in_stock
     :cut(_) => :cut
+    :shipped(_) => :shipped
   }
 }
 
@@ -29,6 +34,8 @@ pub data RollView {
   status: Status,
   is_held: Bool,
   held_by: List<Text>,
+  can_ship: Bool,
+  shipped: Stamp?,
 }
 
 pub RollView is Json { writes_null = true }
@@ -39,8 +46,10 @@ pub fn view(edit finder: Holds, id: Str, roll: Roll) -> RollView {
   }
 
   claim result.is_held == (result.held_by.size > 0)
+  claim result.can_ship == (roll.fate is :in_stock and not result.is_held)
 
   held_by = finder.on(roll)
+  is_held = not held_by.is_empty()
   RollView {
     id,
     reel: roll.source.reel,
@@ -51,8 +60,10 @@ pub fn view(edit finder: Holds, id: Str, roll: Roll) -> RollView {
     across_mm: roll.area.across,
     along_mm: roll.area.along,
     status: status_of(roll.fate),
-    is_held: not held_by.is_empty(),
+    is_held,
     held_by,
+    can_ship: roll.fate is :in_stock and not is_held,
+    shipped: if roll.fate is :shipped(stamp) { stamp } else { none },
   }
 }
 
@@ -63,4 +74,11 @@ fn view_one(state: State, id: Str) -> RollView {
 
 fn show(_: SignedIn<Text>, request: Request, id: Str) -> RollView {
   database.read(request, state => view_one(state, id))
+}
+
+fn ship_roll(clerk: Clerk, request: Request, id: Str) -> Response {
+  database.write(request, clerk.caller, (state, tx) => {
+    state.ship_roll(tx, id)
+    http.json_of(200, view_one(state, id))
+  })
 }

@@ -33,11 +33,20 @@ pub State is saved_state.Stored {
     kept_defects = tx.keeps_rule("a defect only changes by being cleared", defects_are_final)
     proved require kept_defects
 
+    only_free_rolls_ship = rolls.all_changes(before.rolls, (_, _, new_roll) => {
+      not (new_roll is some(roll) and roll.fate is :shipped(_) and holds.is_held(after, roll))
+    })
+
+    kept_holds = tx.keeps_rule("a held roll doesn't ship", only_free_rolls_ship)
+    proved require kept_holds
+
     adds_up = sources_changed(before, after).all(source => after.is_cut_exactly(source))
     tx.guard_rule("rolls and trim add up exactly to what was cut", adds_up)
 
     by_right_job = reels.all_changes(before.reels, (_, _, _) => tx.role == Job.planner.role)
-      and rolls.all_changes(before.rolls, (_, _, _) => tx.role == Job.planner.role)
+      and rolls.all_changes(before.rolls, (_, _, roll) => {
+        tx.role == if roll?.fate is some(:shipped(_)) { Job.clerk.role } else { Job.planner.role }
+      })
       and defects.all_changes(before.defects, (_, _, _) => tx.role == Job.inspector.role)
     tx.guard_rule("each change is made by someone whose job it is", by_right_job)
   }

@@ -6,6 +6,7 @@ import json { Json }
 import server/saved_state { Tx }
 import server/store
 import ./access { Job }
+import ./holds
 import ./paper { Area, Extent, Position }
 import ./slitting { Section }
 
@@ -33,7 +34,7 @@ pub data Source { reel: Text, roll: Text? = none }
 fn Source.key(self) -> (Text, Text) { (@reel, @roll else "") }
 
 // What has become of a roll. It leaves stock only once.
-pub type Fate = in_stock | cut(Cut)
+pub type Fate = in_stock | cut(Cut) | shipped(Stamp)
 
 pub data Roll { source: Source, area: Area, customer: Text?, fate: Fate = :in_stock }
 
@@ -41,6 +42,7 @@ fn Roll.check_in_stock(self) {
   match @fate {
     :in_stock => {}
     :cut(_) => fail already_cut()
+    :shipped(_) => fail error.conflict("It has already shipped.", code: "already_shipped")
   }
 }
 
@@ -182,4 +184,24 @@ pub fn State.clear_defect(edit self, tx: Tx, id: Str) {
 
   defect.cleared = stamp(tx)
   @defects.put(id, defect)
+}
+
+pub fn State.ship_roll(edit self, tx: Tx, id: Str) {
+  // A roll ships if it's in stock and nothing holds it, and never otherwise.
+  claim succeeds
+    == ((old @rolls).row(id) is some(was)
+      and was.fate is :in_stock
+      and every defect_id: Text { not holds.is_held_by(old self, was, defect_id) })
+
+  claim if succeeds { @rolls.row(id)?.fate is some(:shipped(_)) }
+  claim @rolls.differs_only_at(old @rolls, id)
+
+  var roll = @roll(id)
+  roll.check_in_stock()
+  if holds.is_held(self, roll) {
+    fail error.conflict("An open defect holds it.", code: "held")
+  }
+
+  roll.fate = :shipped(stamp(tx))
+  @rolls.put(id, roll)
 }

@@ -65,6 +65,17 @@ test "a defect only changes by being cleared" {
     == rule
 }
 
+fn mark_shipped(edit state: State) {
+  state.rolls.put("1", Roll { ..roll, fate: :shipped(signed) })
+}
+
+test "a held roll doesn't ship" {
+  expect broken_by(:clerk, state => {
+    state.defects.put("new", Defect { ..defect, reel: "CUT" })
+    mark_shipped(edit state)
+  }) == "a held roll doesn't ship"
+}
+
 // Saves a cut of reel A, which is 100 wide, whose pieces each have these bounds across it.
 fn save_cut(edit state: State, rolls: [(Int, Int)], trim: [(Int, Int)]) {
   state.reels.put("A", Reel {
@@ -102,6 +113,7 @@ test "rolls and trim add up exactly to what was cut" {
 test "each change is made by someone whose job it is" {
   expect_only(:planner, state => state.reels.put("B", reel))
   expect_only(:planner, state => save_cut(edit state, [(0, 100)], []))
+  expect_only(:clerk, state => mark_shipped(edit state))
   expect_only(:inspector, state => state.defects.put("new", defect))
   expect_only(:inspector, state => state.defects.put("open", Defect { ..defect, cleared: signed }))
 }
