@@ -11,6 +11,7 @@ import ./access
 import ./cuts
 import ./defects
 import ./reels
+import ./roll_search
 import ./rolls
 import ./state { database }
 
@@ -18,6 +19,7 @@ fn add_routes(edit router: http.Router<Text>, staff_file: Path) {
   reels.add_routes(edit router)
   cuts.add_routes(edit router)
   rolls.add_routes(edit router)
+  roll_search.add_routes(edit router)
   defects.add_routes(edit router)
   router.health("/healthz", () => true)
   router.background(() => config.reload_tokens(staff_file, 1s))

@@ -5,21 +5,11 @@ import server/verbs { Verbs }
 import ./access { Clerk }
 import ./holds { Holds }
 import ./paper { Span }
-import ./state { database, Fate, Roll, Stamp, State }
+import ./state { database, Roll, Stamp, State, Status }
 
 pub fn add_routes(edit router: http.Router<Text>) {
   router.read("GET /rolls/:id", show)
   router.write("POST /rolls/:id/ship", ship_roll)
-}
-
-pub type Status = in_stock | cut | shipped
-
-fn status_of(fate: Fate) -> Status {
-  match fate {
-    :in_stock => :in_stock
-    :cut(_) => :cut
-    :shipped(_) => :shipped
-  }
 }
 
 pub data RollView {
@@ -59,7 +49,7 @@ pub fn view(edit finder: Holds, id: Str, roll: Roll) -> RollView {
     length_mm: roll.area.along.size(),
     across_mm: roll.area.across,
     along_mm: roll.area.along,
-    status: status_of(roll.fate),
+    status: roll.fate.status(),
     is_held,
     held_by,
     can_ship: roll.fate is :in_stock and not is_held,

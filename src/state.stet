@@ -36,6 +36,16 @@ fn Source.key(self) -> (Text, Text) { (@reel, @roll else "") }
 // What has become of a roll. It leaves stock only once.
 pub type Fate = in_stock | cut(Cut) | shipped(Stamp)
 
+pub type Status = in_stock | cut | shipped
+
+pub fn Fate.status(self) -> Status {
+  match self {
+    :in_stock => :in_stock
+    :cut(_) => :cut
+    :shipped(_) => :shipped
+  }
+}
+
 pub data Roll { source: Source, area: Area, customer: Text?, fate: Fate = :in_stock }
 
 fn Roll.check_in_stock(self) {
@@ -50,10 +60,18 @@ fn already_cut() -> error.Error {
   error.conflict("It has already been cut.", code: "already_cut")
 }
 
-pub data RollIndexes { source: store.Index<(Text, Text)> }
+pub data RollIndexes {
+  source: store.Index<(Text, Text)>,
+  reel: store.Index<Text>,
+  status: store.Index<Text>,
+}
 
 pub RollIndexes is store.Indexes<Text, Roll> {
-  fn add_keys(edit self, _id: Text, roll: Roll) { @source.add(roll.source.key()) }
+  fn add_keys(edit self, _id: Text, roll: Roll) {
+    @source.add(roll.source.key())
+    @reel.add(roll.source.reel)
+    @status.add(roll.fate.status().name)
+  }
 }
 
 pub data Defect {

@@ -1,0 +1,79 @@
+// The route that lists rolls, such as those that are free to go.
+import server/http { Request, SignedIn }
+import server/verbs { Verbs }
+import ./holds { Holds }
+import ./paging { Page, PageSize }
+import ./rolls { RollView }
+import ./state { database, Roll, State, Status }
+
+pub fn add_routes(edit router: http.Router<Text>) { router.read("GET /rolls", list) }
+
+// Each filter is named for the field of RollView that it tests.
+data Search {
+  reel: Text?,
+  status: Status?,
+  is_held: Bool?,
+  held_by: Text?,
+  can_ship: Bool?,
+  from: Text = "",
+  limit: PageSize = 50,
+}
+
+// An empty `can_ship=` gets 400, so that it can't be mistaken for a list of free rolls.
+Search is http.Query { null_is_none = false }
+
+fn Search.accepts(self, roll: RollView) -> Bool {
+  (@reel is none or @reel == roll.reel)
+    and (@status is none or @status == roll.status)
+    and (@is_held is none or @is_held == roll.is_held)
+    and (@can_ship is none or @can_ship == roll.can_ship)
+    and (@held_by is not some(defect) or roll.held_by.has(defect))
+}
+
+// The only reel that can have a match, if there's one. An unknown reel or defect gets 404.
+fn Search.only_reel(self, state: State) -> Text? {
+  if @reel is some(id) { _ = state.reel(id) }
+  if @held_by is some(id) { state.defect(id).reel } else { @reel }
+}
+
+fn Search.only_status(self) -> Status? {
+  if @can_ship == true { :in_stock } else { @status }
+}
+
+fn Search.view_if_accepted(self, edit finder: Holds, id: Str, roll: Roll) -> RollView? {
+  view = rolls.view(edit finder, id, roll)
+  if @accepts(view) { view } else { none }
+}
+
+// Walks the narrowest index that it can, so that finding free rolls doesn't read years of
+// shipments.
+fn list(_: SignedIn<Text>, request: Request, search: Search) -> Page<RollView> {
+  database.read(request, state => {
+    var finder = Holds(state)
+    page = if search.only_reel(state) is some(reel) {
+      state.rolls
+        .all_with_key(it => it.reel, reel)
+        .page(
+          search.from,
+          search.limit,
+          (id, roll) => search.view_if_accepted(edit finder, id, roll),
+        )
+    } else if search.only_status() is some(status) {
+      state.rolls
+        .all_with_key(it => it.status, status.name)
+        .page(
+          search.from,
+          search.limit,
+          (id, roll) => search.view_if_accepted(edit finder, id, roll),
+        )
+    } else {
+      state.rolls.all().page(
+        search.from,
+        search.limit,
+        (id, roll) => search.view_if_accepted(edit finder, id, roll),
+      )
+    }
+
+    Page { items: page.items, next: page.next }
+  })
+}
