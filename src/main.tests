@@ -1,0 +1,142 @@
+// Tests of the whole server: who may call what, staff acting at once, and failures.
+import tasks
+import server/access_test { Customer }
+import server/request_search
+import server/scenarios { Reply, anonymous, wait, write_file }
+import ./mill {
+  add_reel, clear, clerk, cut, flag, four_rolls, inspector, layout_json, planner, reel_json, roll,
+  roll_ids, section, ship, signed_in, with_server,
+}
+
+with scenarios
+
+test "each write is for one job, and every route needs a token" {
+  with_server(() => {
+    _ = add_reel("WHOLE")
+    ids = four_rolls("R-1")
+    defect = flag("R-1", 0, 0).text_at("id")
+    writes = [
+      ("pat", "/reels", reel_json("R-2")),
+      ("pat", "/reels/WHOLE/cut", layout_json([section(1000, [roll(100)])])),
+      ("pat", "/rolls/{ids[0]}/cut", layout_json([section(400, [roll(40)])])),
+      ("ida", "/reels/R-1/defects", Text(`{"across_mm":1,"along_mm":1}`)),
+      ("ida", "/defects/{defect}/clear", ""),
+      ("cleo", "/rolls/{ids[1]}/ship", ""),
+    ]
+
+    for (allowed, path, body) in writes {
+      expect anonymous().post(path, body).status() == 401
+      for name in ["pat", "ida", "cleo"] {
+        if name != allowed { expect signed_in(name).post(path, body).status() == 403 }
+      }
+
+      expect signed_in(allowed).post(path, body).status() is 200 | 201
+    }
+
+    for path in [
+      "/reels",
+      "/reels/R-1",
+      "/reels/R-1/cut",
+      "/reels/R-1/defects",
+      "/defects/{defect}",
+      "/rolls",
+      "/rolls/{ids[0]}",
+      "/rolls/{ids[0]}/cut",
+    ] {
+      for stranger in [anonymous(), signed_in("nobody")] {
+        expect stranger.get(path).status() == 401
+      }
+
+      for member in [planner(), inspector(), clerk()] { expect member.get(path).status() == 200 }
+    }
+  })
+}
+
+test "a token stops working soon after it's taken out of the staff file" {
+  with_server(() => {
+    expect clerk().get("/rolls").status() == 200
+    write_file("staff.txt", "pat 1 [REDACTED]pat\nvic 4 [REDACTED]vic\n")
+    wait(3s)
+    expect clerk().get("/rolls").status() == 401
+
+    // A role that isn't one of the three jobs can only read.
+    expect signed_in("vic").get("/rolls").status() == 200
+    expect signed_in("vic").post("/reels", reel_json("R-1")).status() == 403
+  })
+}
+
+test "when staff cut and ship the same roll at once, only one of them succeeds" {
+  with_server(() => {
+    id = four_rolls("R-1")[0]
+    statuses = simulate(only: [], () => tasks.map_index(4, index => {
+      reply = if index < 2 { ship(id) } else { cut("/rolls/{id}", [section(400, [roll(40)])]) }
+      reply.status()
+    }))
+
+    expect statuses.count(status => status == 409) == 3
+    expect statuses.count(status => status is 200 | 201) == 1
+    expect clerk().get("/rolls").int_at("items.size") == if statuses.has(201) { 5 } else { 4 }
+  })
+}
+
+test "a roll that's shipped while it's being flagged either leaves first or stays" {
+  with_server(() => {
+    id = four_rolls("R-1")[0]
+    replies = simulate(only: [], () => tasks.map_index(2, index => {
+      if index == 0 { ship(id) } else { flag("R-1", 10, 0) }
+    }))
+
+    shown = clerk().get("/rolls/{id}")
+    expect replies[1].status() == 201 and shown.json_at("is_held") == "true"
+    if replies[0].status() == 200 {
+      expect replies[0].json_at("is_held") == "false" and shown.text_at("status") == "shipped"
+    } else {
+      expect replies[0].status() == 409 and shown.text_at("status") == "in_stock"
+    }
+  })
+}
+
+// Cuts the first roll in two, flags the second or ships the third, with a key for retrying.
+fn send_write(ids: [Text], index: Int) -> Reply {
+  (client, path, body) = match index {
+    0 => (planner(), "/rolls/{ids[0]}/cut", layout_json([section(400, [roll(10), roll(30)])]))
+    1 => (inspector(), Text("/reels/R-1/defects"), Text(`{"across_mm":50,"along_mm":0}`))
+    else => (clerk(), "/rolls/{ids[2]}/ship", Text(""))
+  }
+
+  client.with_header("idempotency-key", "key-{index}").post(path, body)
+}
+
+test "whatever fails, what was confirmed is kept, no cut is half saved, and a retry is safe" {
+  with_server(() => {
+    ids = four_rolls("R-1")
+    replies = simulate(() => tasks.map_index(3, index => send_write(ids, index)))
+
+    is_cut = clerk().get("/rolls/{ids[0]}").text_at("status") == "cut"
+    expect clerk().get("/rolls").int_at("items.size") == if is_cut { 6 } else { 4 }
+    if replies[0].end is :status(201) { expect is_cut }
+    if replies[1].end is :status(201) { expect ship(ids[1]).status() == 409 }
+    if replies[2].end is :status(200) {
+      expect clerk().get("/rolls/{ids[2]}").text_at("status") == "shipped"
+    }
+
+    expect tasks.map_index(3, index => send_write(ids, index).status()) == [201, 201, 200]
+    expect clerk().get("/rolls").int_at("items.size") == 6
+    expect clerk().get("/reels/R-1/defects").int_at("items.size") == 1
+  })
+}
+
+// Takes a reel through each step, so that the search has requests to start from.
+fn set_up(name: Str) -> Customer {
+  reel = name.upper_ascii()
+  ids = four_rolls(reel)
+  _ = ship(roll_ids(cut("/rolls/{ids[0]}", [section(400, [roll(10), roll(30)])]))[0])
+  _ = clear(flag(reel, 50, 0).text_at("id"))
+  _ = flag(reel, 50, 400)
+  for spare in 1..=3 { _ = add_reel("{reel}-{spare}") }
+  Customer { people: [planner(), inspector(), clerk()] }
+}
+
+test "no sequence of requests breaks a rule, panics or gets a 500" (seed: request_search.Seed) {
+  request_search.run(with_server, seed, set_up)
+}
