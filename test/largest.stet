@@ -1,0 +1,98 @@
+// Runs the largest input that the limits allow through the built server, and then kills it to see
+// that the register is really on the disk.
+import exec
+import io
+import json { Json }
+import settings
+import tasks
+import web
+
+const side = 1_000_000_000
+const roll_count = 2000
+const defect_count = 10_000
+const roll_width = side / roll_count
+
+data Strip { kind: Text = "roll", width_mm: Int, customer: Text }
+data Section { length_mm: Int, strips: List<Strip> }
+data Layout is Json { sections: List<Section> }
+data Reel is Json { id: Text, width_mm: Int, length_mm: Int }
+data NewDefect is Json { across_mm: Int, along_mm: Int, description: Text }
+data Row is Json { id: Text }
+data Roll is Json { id: Text, status: Text, held_by: List<Text> }
+data Cut is Json { rolls: List<Roll> }
+data Page is Json { items: List<Row> }
+
+fn start() -> exec.Child {
+  program = settings.program("PROGRAM") else panic("PROGRAM isn't set")
+  options = exec.Start { output: :pipe, error: :inherit, overrides: exec.any_environment() }
+  :started(server) = exec.start(program, options) else panic("the server didn't start")
+  if Exec.stream(server, :output)?.next() is none { panic("the server didn't start") }
+  server
+}
+
+fn client(job: Str) -> web.Client {
+  url = settings.url("URL") else panic("URL isn't set")
+  web.Client { site: web.site(url), auth: web.bearer_from_secret("test-token-of-the-{job}", url) }
+}
+
+fn strips(count: Int, width_mm: Int) -> List<Strip> {
+  List.filled(count, Strip { width_mm, customer: "🧻".repeat(100) })
+}
+
+fn ensure(holds: Bool, what: Str) {
+  if not holds { panic("expected that {what}") }
+}
+
+fn main() {
+  io.save(
+    "staff.txt",
+    """
+      pat 1 test-token-of-the-planner
+      ida 2 test-token-of-the-inspector
+      cleo 3 test-token-of-the-clerk
+      """,
+  )
+
+  var server = start()
+  (planner, inspector, clerk) = (client("planner"), client("inspector"), client("clerk"))
+  _ = planner.post_json<Row>("/reels", json.encode(Reel {
+    id: "BIG",
+    width_mm: side,
+    length_mm: side,
+  }))
+
+  // The defects will be in every roll but the last, right on the cuts.
+  _ = tasks.map_index(20, worker => {
+    for index in worker..defect_count by 20 {
+      across_mm = index % (roll_count - 1) * roll_width
+      defect = NewDefect { across_mm, along_mm: side - 1, description: "🧻".repeat(1000) }
+      _ = inspector.post_json<Row>("/reels/BIG/defects", json.encode(defect))
+    }
+  })
+
+  began = Clock.monotonic()
+  slit = Layout { sections: [Section { length_mm: side, strips: strips(roll_count, roll_width) }] }
+  rolls = planner.post_json<Cut>("/reels/BIG/cut", json.encode(slit)).rolls
+  ensure(rolls.sum(roll => roll.held_by.size) == defect_count, "each defect holds one roll")
+
+  short = Section { length_mm: side / roll_count, strips: strips(1, roll_width) }
+  again = Layout { sections: List.filled(roll_count, short) }
+  children = planner.post_json<Cut>("/rolls/{rolls[0].id}/cut", json.encode(again)).rolls
+  ensure(children[roll_count - 1].held_by == rolls[0].held_by, "the last child has the holds")
+
+  free = rolls[roll_count - 1].id
+  listed = clerk.get_json<Page>("/rolls?can_ship=true&limit=200").items
+  ensure(listed.size == 200 and listed[0].id == free, "the held rolls are skipped")
+  ensure(clerk.get_json<Page>("/reels/BIG/defects?limit=200").items.size > 0, "defects are listed")
+  _ = clerk.post("/rolls/{free}/ship", :empty)
+  _ = inspector.post("/defects/{rolls[1].held_by[0]}/clear", :empty)
+  Console.print("cut twice, listed, shipped and cleared in {Clock.monotonic() - began}")
+
+  _ = exec.stop(server, :kill, 0s)
+  server = start()
+  saved = clerk.get_json<Cut>("/reels/BIG/cut").rolls
+  ensure(saved[roll_count - 1].status == "shipped", "the shipment is kept")
+  ensure(saved[1].held_by == rolls[1].held_by[1..], "the other defects still hold the roll")
+  ensure(clerk.get_json<Cut>("/rolls/{rolls[0].id}/cut").rolls == children, "the cut is kept")
+  ensure(exec.stop(server, :term, 10s) is :exited(0), "the server stops cleanly")
+}
