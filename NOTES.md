@@ -13,3 +13,15 @@
 4. Paper is used once. Nothing is cut twice or shipped twice, shipped after it was cut, or cut after it was shipped.
 5. Only planners record reels and cuts, only inspectors flag and clear defects, and only shipping clerks ship. Without a token, nobody sees or changes the register.
 6. What the register has confirmed is never lost or rewritten, even by a crash.
+
+## Other rules
+- A held roll may be cut again, to save the good paper around its defect.
+- A defect is one point. Flag a streak or a patch once in each roll that it touches.
+- A defect in trim is recorded, and holds none of the rolls beside it.
+- A roll that was cut again still shows the defects within its bounds, even those that went to trim.
+- A whole reel can't ship. Record it as one roll first.
+- A token has one role. A role other than 1, 2 or 3 can only read.
+- Changes to the staff file take effect within a few seconds. A file that's invalid or lists nobody is ignored, and the tokens from before still work. To remove everyone, leave only a comment in it and send SIGHUP.
+- A width or a length is at most 1,000 km, and a cut makes at most 2,000 pieces, counting trim. A reel has at most 10,000 open defects.
+- A customer has at most 100 characters, and a defect's description 1,000.
+- Reels are listed by id. Rolls and defects are listed oldest first, and a cut's rolls in the order of its layout.
