@@ -50,10 +50,34 @@ spec fn tiles(pieces: [Piece], area: Area) -> Bool {
   }
 }
 
+// The pieces are the layout's strips, in its order, each where the layout lists it.
+pub spec fn follows_layout(pieces: [Piece], source: Area, sections: [Section]) -> Bool {
+  pieces.size == strip_count(sections) and every index, section in sections {
+    first = strip_count(sections[..index])
+    from = source.along.from + sections[..index].sum(earlier => Int(earlier.length_mm))
+    every at, strip in section.strips {
+      pieces.get(first + at) is some(piece)
+        and piece.strip == strip
+        and lies_across(piece, source, section.strips[..at])
+        and piece.area.along.from == from
+        and piece.area.along.to == from + section.length_mm
+    }
+  }
+}
+
+spec fn strip_count(sections: [Section]) -> Int { sections.sum(section => section.strips.size) }
+
+// The piece starts where the `earlier` strips of its section end, and is as wide as its own.
+spec fn lies_across(piece: Piece, source: Area, earlier: [Strip]) -> Bool {
+  piece.area.across.from == source.across.from + earlier.sum(strip => Int(strip.width_mm))
+    and piece.area.across.to == piece.area.across.from + piece.strip.width_mm
+}
+
 // Divides `source` into sections along its length, and each of those into strips across its width.
 pub fn divide(source: Area, sections: [Section]) -> List<Piece> {
   claim succeeds == adds_up(source, sections)
   claim if succeeds { tiles(result, source) }
+  claim if succeeds { follows_layout(result, source, sections) }
   claim if succeeds {
     every piece in result { piece.area.across.size() == piece.strip.width_mm }
   }
@@ -64,6 +88,7 @@ pub fn divide(source: Area, sections: [Section]) -> List<Piece> {
   var pieces = List<Piece>(), from = source.along.from
   for index, section in sections {
     invariant from == source.along.from + sections[..index].sum(done => Int(done.length_mm))
+    invariant follows_layout(pieces, source, sections[..index])
     invariant every position: Position {
       pieces.count(piece => piece.area.contains(position))
         == if source.contains(position) and position.along < from { 1 } else { 0 }
@@ -85,6 +110,12 @@ fn slit(area: Area, strips: [Strip]) -> List<Piece> {
   proved require strips.sum(strip => Int(strip.width_mm)) == area.across.size()
   claim tiles(result, area)
   claim every piece in result { piece.area.across.size() == piece.strip.width_mm }
+  claim result.size == strips.size
+  claim every at, piece in result {
+    piece.strip == strips[at]
+      and lies_across(piece, area, strips[..at])
+      and piece.area.along == area.along
+  }
 
   var pieces = List<Piece>(), from = area.across.from
   for index, strip in strips {

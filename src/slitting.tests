@@ -36,3 +36,16 @@ test "a position on a cut is in the piece that starts there" {
   corner = Position { across: 50, along: 900 }
   expect pieces.map(piece => piece.area.contains(corner)) == [false, false, false, true]
 }
+
+test "strips of the same width keep their places, kinds and customers" {
+  strips: List<Strip> = [
+    Strip { kind: :roll, width_mm: 25, customer: "Zed" },
+    Strip { kind: :trim, width_mm: 25 },
+    Strip { kind: :roll, width_mm: 25, customer: "Acme" },
+    Strip { kind: :roll, width_mm: 25 },
+  ]
+
+  pieces = divide(source, [Section { length_mm: 1000, strips }])
+  expect pieces.map(piece => piece.strip) == strips
+  expect pieces.map(piece => Int(piece.area.across.from)) == [20, 45, 70, 95]
+}
