@@ -1,5 +1,7 @@
 // Places on a parent reel. Every roll and defect is located on the reel that it came from, however
 // many cuts ago that was. All measurements are whole millimeters, so sums are exact.
+part proofs/paper
+
 import json { Json }
 
 const max_mm = 1_000_000_000  // 1,000 km, which is far more than a reel holds
@@ -29,13 +31,25 @@ pub fn Area.contains(self, position: Position) -> Bool {
   @across.from <= position.across < @across.to and @along.from <= position.along < @along.to
 }
 
-// Whether `pieces` cover all of this area and nothing else, without overlapping.
+// Every position in `area` is in exactly one of the pieces, and no other position is in any.
+pub spec fn fills(pieces: [Area], area: Area) -> Bool {
+  every position: Position {
+    pieces.count(piece => piece.contains(position)) == if area.contains(position) { 1 } else { 0 }
+  }
+}
+
 pub fn Area.is_filled_by(self, pieces: [Area]) -> Bool {
+  claim result == fills(pieces, self)
+
+  proof filling_is_apart_and_inside(pieces, self)
   for index, piece in pieces {
+    invariant are_inside(pieces[..index], self) and are_apart(pieces[..index])
+
     if not (@across.encloses(piece.across) and @along.encloses(piece.along)) { return false }
     if pieces[..index].any(earlier => earlier.overlaps(piece)) { return false }
   }
 
+  proof only_a_gap_lowers_the_total(pieces, self)
   pieces.sum(piece => piece.square_mm()) == @square_mm()
 }
 
