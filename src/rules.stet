@@ -51,38 +51,3 @@ pub State is saved_state.Stored {
     tx.guard_rule("each change is made by someone whose job it is", by_right_job)
   }
 }
-
-// The area of a reel or a roll and how it was cut, or none if it hasn't been.
-fn State.find_cut(self, source: Source) -> (Area, Cut)? {
-  if source.roll is some(id) {
-    roll = try @rolls.get(id)
-    :cut(cut) = roll.fate else return none
-    if roll.source.reel == source.reel { (roll.area, cut) } else { none }
-  } else {
-    reel = try @reels.get(source.reel)
-    (reel.area(), try reel.cut)
-  }
-}
-
-fn State.is_cut_exactly(self, source: Source) -> Bool {
-  (area, cut) = @find_cut(source) else return false
-  area.is_filled_by(@rolls_cut_from(source).map(((_, roll)) => roll.area) + cut.trim)
-}
-
-// The reels and rolls that a change has cut, or has added a roll to.
-fn sources_changed(before: State, after: State) -> Set<Source> {
-  var sources = Set<Source>()
-  _ = after.reels.all_changes(before.reels, (id, _, reel) => {
-    if reel?.cut is not none { sources.add(Source { reel: id }) }
-    true
-  })
-
-  _ = after.rolls.all_changes(before.rolls, (id, old_roll, new_roll) => {
-    roll = new_roll else return true
-    if old_roll is none { sources.add(roll.source) }
-    if roll.fate is :cut(_) { sources.add(Source { reel: roll.source.reel, roll: id }) }
-    true
-  })
-
-  sources
-}

@@ -1,5 +1,5 @@
 // The stored register, and the only functions that change it.
-part rules
+part rules, balance
 
 import error
 import json { Json }
@@ -31,7 +31,8 @@ pub fn Reel.area(self) -> Area { paper.whole_reel(@width_mm, @length_mm) }
 // What a cut divides: a reel, or else one of that reel's rolls.
 pub data Source { reel: Text, roll: Text? = none }
 
-fn Source.key(self) -> (Text, Text) { (@reel, @roll else "") }
+// No two sources share a key, even if a roll's id were empty.
+fn Source.key(self) -> (Text, Bool, Text) { (@reel, @roll is not none, @roll else "") }
 
 // What has become of a roll. It leaves stock only once.
 pub type Fate = in_stock | cut(Cut) | shipped(Stamp)
@@ -61,7 +62,7 @@ fn already_cut() -> error.Error {
 }
 
 pub data RollIndexes {
-  source: store.Index<(Text, Text)>,
+  source: store.Index<(Text, Bool, Text)>,
   reel: store.Index<Text>,
   status: store.Index<Text>,
 }
@@ -111,7 +112,15 @@ pub fn State.defect(self, id: Str) -> Defect { error.found(@defects.get(id)) }
 
 // In the order of the layout.
 pub fn State.rolls_cut_from(self, source: Source) -> List<(Text, Roll)> {
-  @rolls.all_with_key(it => it.source, source.key()).to_list()
+  claim result == @rolls.entries().filter(((_, roll)) => roll.source == source)
+
+  rows = @rolls.all_with_key(it => it.source, source.key()).to_list()
+  proof same_members_sorted(
+    rows,
+    @rolls.entries().filter(((_, roll)) => roll.source == source),
+    (a, b) => a.0 < b.0,
+  )
+  rows
 }
 
 pub fn State.register_reel(edit self, tx: Tx, id: ReelId, width_mm: Extent, length_mm: Extent) {

@@ -110,6 +110,13 @@ test "rolls and trim add up exactly to what was cut" {
   })) == rule
 }
 
+test "a roll can't come from a roll that's missing, in stock or on another reel" {
+  (reel_id, parent) = each(("CUT", "missing"), ("CUT", ""), ("CUT", "1"), ("A", "OLD"))
+  stray = Roll { ..roll, source: Source { reel: reel_id, roll: parent } }
+  expect broken_by(:planner, state => state.rolls.put("2", stray))
+    == "rolls and trim add up exactly to what was cut"
+}
+
 test "each change is made by someone whose job it is" {
   expect_only(:planner, state => state.reels.put("B", reel))
   expect_only(:planner, state => save_cut(edit state, [(0, 100)], []))
