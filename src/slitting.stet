@@ -35,7 +35,7 @@ pub fn Mismatch.error(self) -> error.Error {
   }
 }
 
-spec fn adds_up(source: Area, sections: [Section]) -> Bool {
+pub spec fn adds_up(source: Area, sections: [Section]) -> Bool {
   sections.sum(section => Int(section.length_mm)) == source.along.to - source.along.from
     and every section in sections {
       section.strips.sum(strip => Int(strip.width_mm)) == source.across.to - source.across.from

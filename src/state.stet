@@ -8,7 +8,7 @@ import server/store
 import ./access { Job }
 import ./holds
 import ./paper { Area, Extent, Position }
-import ./slitting { Section }
+import ./slitting { Piece, Section }
 
 // The mill's own number for a reel. There's no lower case, so one reel can't be entered twice under
 // two spellings.
@@ -124,6 +124,14 @@ pub fn State.rolls_cut_from(self, source: Source) -> List<(Text, Roll)> {
 }
 
 pub fn State.register_reel(edit self, tx: Tx, id: ReelId, width_mm: Extent, length_mm: Extent) {
+  claim succeeds == ((old @reels).row(id) is none)
+  claim if succeeds {
+    @reels.row(id) is some(reel)
+      and reel.width_mm == width_mm
+      and reel.length_mm == length_mm
+      and reel.cut is none
+  }
+
   if @reels.has(id) {
     fail error.conflict("A reel already has this id.", code: "reel_exists")
   }
@@ -132,6 +140,20 @@ pub fn State.register_reel(edit self, tx: Tx, id: ReelId, width_mm: Extent, leng
 }
 
 pub fn State.cut_reel(edit self, edit tx: Tx, id: Str, sections: [Section]) {
+  // A reel is cut if it's whole and the layout adds up, and never otherwise.
+  claim succeeds
+    == ((old @reels).row(id) is some(was)
+      and was.cut is none
+      and slitting.adds_up(was.area(), sections))
+
+  claim if succeeds {
+    @saved_cut(Source { reel: id }) is some((area, cut))
+      and area == (old self).reel(id).area()
+      and @has_gained(old self, Source { reel: id }, cut.trim, slitting.divide(area, sections))
+  }
+
+  claim @reels.differs_only_at(old @reels, id)
+
   var reel = @reel(id)
   if reel.cut is not none { fail already_cut() }
 
@@ -140,11 +162,57 @@ pub fn State.cut_reel(edit self, edit tx: Tx, id: Str, sections: [Section]) {
 }
 
 pub fn State.cut_roll(edit self, edit tx: Tx, id: Str, sections: [Section]) {
+  // A roll is cut if it's in stock and the layout adds up, and never otherwise. It may be held.
+  claim succeeds
+    == ((old @rolls).row(id) is some(was)
+      and was.fate is :in_stock
+      and slitting.adds_up(was.area, sections))
+
+  claim if succeeds {
+    was = (old self).roll(id)
+    source = Source { reel: was.source.reel, roll: id }
+    @saved_cut(source) is some((_, cut))
+      and @has_gained(old self, source, cut.trim, slitting.divide(was.area, sections))
+  }
+
   var roll = @roll(id)
   roll.check_in_stock()
   source = Source { reel: roll.source.reel, roll: id }
   roll.fate = :cut(@add_pieces(edit tx, source, roll.area, sections))
   @rolls.put(id, roll)
+}
+
+// `trim` and the rolls that are new since `before` are just `pieces`, each with its area,
+// its kind and its customer.
+spec fn State.has_gained(
+  self,
+  before: State,
+  source: Source,
+  trim: [Area],
+  pieces: [Piece],
+) -> Bool {
+  trim == pieces.filter(piece => piece.strip.kind is :trim).map(piece => piece.area)
+    and (every piece in pieces {
+      if piece.strip.kind is :roll {
+        any id: Text {
+          before.rolls.row(id) is none
+            and @rolls.row(id) is some(roll)
+            and roll.is_made_of(piece, source)
+        }
+      }
+    })
+    and every id: Text {
+      if before.rolls.row(id) is none and @rolls.row(id) is some(roll) {
+        any piece in pieces { piece.strip.kind is :roll and roll.is_made_of(piece, source) }
+      }
+    }
+}
+
+spec fn Roll.is_made_of(self, piece: Piece, source: Source) -> Bool {
+  @source == source
+    and @area == piece.area
+    and @customer == piece.strip.customer
+    and @fate is :in_stock
 }
 
 // Adds the rolls of a layout, and returns the cut for the caller to save with its source.
@@ -155,9 +223,23 @@ fn State.add_pieces(
   area: Area,
   sections: [Section],
 ) -> Cut {
+  claim succeeds == slitting.adds_up(area, sections)
+  claim if succeeds {
+    @has_gained(old self, source, result.trim, slitting.divide(area, sections))
+  }
+
+  claim every id: Text {
+    (old @rolls).row(id) is none or identical(@rolls.row(id), (old @rolls).row(id))
+  }
+
   pieces = slitting.divide(area, sections) catch mismatch { fail mismatch.error() }
   var trim = List<Area>()
-  for piece in pieces {
+  for index, piece in pieces {
+    invariant @has_gained(old self, source, trim, pieces[..index])
+    invariant every id: Text {
+      (old @rolls).row(id) is none or identical(@rolls.row(id), (old @rolls).row(id))
+    }
+
     match piece.strip.kind {
       :roll => @rolls.insert(tx.new_id(), Roll {
         source,
