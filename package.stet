@@ -6,3 +6,5 @@ limits src/main.stet
   may read $BACKUP_SENT, $STAFF_FILE, staff.txt
   // `including` lets an operator link a subfolder to another disk, which they name in MORE_DATA.
   may edit ($DATA or data) including $MORE_DATA
+  // A change that skipped its proof would leave the rules in src/rules.stet unproved.
+  nobody may use saved_state.Tx.skip_proof

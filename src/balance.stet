@@ -33,6 +33,14 @@ spec fn State.adds_up(self, source: Source) -> Bool {
   }
 }
 
+// `State.rules` has every change prove that it keeps this true.
+spec fn State.is_balanced(self) -> Bool {
+  opaque
+  every source: Source { @adds_up(source) }
+}
+
+pub proof fn a_new_register_is_balanced() { claim State {}.is_balanced() }
+
 // The area of a reel or a roll and how it was cut, or none if it hasn't been.
 fn State.find_cut(self, source: Source) -> (Area, Cut)? {
   claim result == @saved_cut(source)

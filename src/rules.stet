@@ -43,6 +43,12 @@ pub State is saved_state.Stored {
     adds_up = sources_changed(before, after).all(source => after.is_cut_exactly(source))
     tx.guard_rule("rolls and trim add up exactly to what was cut", adds_up)
 
+    // No route unbalances the register, so that guard never refuses one. Only tests skip this.
+    if not tx.skips_proof {
+      proved require if before.is_balanced() { after.is_balanced() }
+      proved require if before.is_balanced() { adds_up }
+    }
+
     by_right_job = reels.all_changes(before.reels, (_, _, _) => tx.role == Job.planner.role)
       and rolls.all_changes(before.rolls, (_, _, roll) => {
         tx.role == if roll?.fate is some(:shipped(_)) { Job.clerk.role } else { Job.planner.role }

@@ -1,5 +1,5 @@
 // The stored register, and the only functions that change it.
-part rules, balance
+part rules, balance, proofs/balance
 
 import error
 import json { Json }
@@ -132,6 +132,8 @@ pub fn State.register_reel(edit self, tx: Tx, id: ReelId, width_mm: Extent, leng
       and reel.cut is none
   }
 
+  claim if succeeds and (old self).is_balanced() { @is_balanced() }
+
   if @reels.has(id) {
     fail error.conflict("A reel already has this id.", code: "reel_exists")
   }
@@ -153,12 +155,14 @@ pub fn State.cut_reel(edit self, edit tx: Tx, id: Str, sections: [Section]) {
   }
 
   claim @reels.differs_only_at(old @reels, id)
+  claim if succeeds and (old self).is_balanced() { @is_balanced() }
 
   var reel = @reel(id)
   if reel.cut is not none { fail already_cut() }
 
   reel.cut = @add_pieces(edit tx, Source { reel: id }, reel.area(), sections)
   @reels.put(id, reel)
+  proof cutting_keeps_the_balance(old self, self, Source { reel: id })
 }
 
 pub fn State.cut_roll(edit self, edit tx: Tx, id: Str, sections: [Section]) {
@@ -175,11 +179,18 @@ pub fn State.cut_roll(edit self, edit tx: Tx, id: Str, sections: [Section]) {
       and @has_gained(old self, source, cut.trim, slitting.divide(was.area, sections))
   }
 
+  claim if succeeds and (old self).is_balanced() { @is_balanced() }
+
   var roll = @roll(id)
   roll.check_in_stock()
   source = Source { reel: roll.source.reel, roll: id }
   roll.fate = :cut(@add_pieces(edit tx, source, roll.area, sections))
   @rolls.put(id, roll)
+  prove every other: Source {
+    other == source or @saved_cut(other) == (old self).saved_cut(other)
+  }
+
+  proof cutting_keeps_the_balance(old self, self, source)
 }
 
 // `trim` and the rolls that are new since `before` are just `pieces`, each with its area,
@@ -232,12 +243,26 @@ fn State.add_pieces(
     (old @rolls).row(id) is none or identical(@rolls.row(id), (old @rolls).row(id))
   }
 
+  claim if succeeds { @has_divided(old self, source, area, result.trim) }
+
   pieces = slitting.divide(area, sections) catch mismatch { fail mismatch.error() }
   var trim = List<Area>()
   for index, piece in pieces {
     invariant @has_gained(old self, source, trim, pieces[..index])
     invariant every id: Text {
       (old @rolls).row(id) is none or identical(@rolls.row(id), (old @rolls).row(id))
+    }
+
+    invariant every other: Source {
+      every position: Position {
+        @rolls_at(other, position) - (old self).rolls_at(other, position)
+          == if other == source {
+            pieces[..index].count(done => done.area.contains(position))
+              - trim.count(each => each.contains(position))
+          } else {
+            0
+          }
+      }
     }
 
     match piece.strip.kind {
@@ -304,6 +329,7 @@ pub fn State.ship_roll(edit self, tx: Tx, id: Str) {
 
   claim if succeeds { @rolls.row(id)?.fate is some(:shipped(_)) }
   claim @rolls.differs_only_at(old @rolls, id)
+  claim if succeeds and (old self).is_balanced() { @is_balanced() }
 
   var roll = @roll(id)
   roll.check_in_stock()

@@ -1,0 +1,39 @@
+// Why a cut keeps the register balanced.
+part of state
+
+// Since `before`, `source` has gained rolls that fill all of `area` but the trim, and no other
+// source has gained or lost any.
+spec fn State.has_divided(self, before: State, source: Source, area: Area, trim: [Area]) -> Bool {
+  every other: Source {
+    every position: Position {
+      @rolls_at(other, position) - before.rolls_at(other, position)
+        == if other == source {
+          Int(area.contains(position)) - trim.count(each => each.contains(position))
+        } else {
+          0
+        }
+    }
+  }
+}
+
+// `source` has been cut since `before`, and nothing else has.
+spec fn State.has_cut_only(self, before: State, source: Source) -> Bool {
+  before.saved_cut(source) is none
+    and @saved_cut(source) is some((area, cut))
+    and @has_divided(before, source, area, cut.trim)
+    and every other: Source {
+      other == source or @saved_cut(other) == before.saved_cut(other)
+    }
+}
+
+proof fn cutting_keeps_the_balance(before: State, after: State, source: Source) {
+  require after.has_cut_only(before, source)
+  claim if before.is_balanced() { after.is_balanced() }
+
+  if before.is_balanced() {
+    prove every other: Source { after.adds_up(other) } by {
+      prove before.adds_up(other)
+      cases other == source
+    }
+  }
+}
