@@ -33,10 +33,38 @@ spec fn State.adds_up(self, source: Source) -> Bool {
   }
 }
 
+// How many times a roll uses up a position: as itself, or once it has been cut, as its trim.
+spec fn Roll.uses(self, reel_id: Text, position: Position) -> Int {
+  if @source.reel != reel_id { return 0 }
+  match @fate {
+    :in_stock | :shipped(_) => Int(@area.contains(position))
+    :cut(cut) => cut.trim.count(trim => trim.contains(position))
+  }
+}
+
+spec fn State.uses_by_rolls(self, reel_id: Text, position: Position) -> Int {
+  @rolls.entries().sum(((_, roll)) => roll.uses(reel_id, position))
+}
+
+// The harm that mustn't happen is that paper is lost, or promised to two customers. However many
+// generations there are, each position on a reel that has been cut is in stock, shipped or trim,
+// just once. No other position is any of those.
+spec fn State.accounts_for(self, reel_id: Text) -> Bool {
+  opaque
+  every position: Position {
+    if @reels.row(reel_id) is some(reel) and reel.cut is some(cut) {
+      @uses_by_rolls(reel_id, position) + cut.trim.count(trim => trim.contains(position))
+        == Int(position.across < reel.width_mm and position.along < reel.length_mm)
+    } else {
+      @uses_by_rolls(reel_id, position) == 0
+    }
+  }
+}
+
 // `State.rules` has every change prove that it keeps this true.
 spec fn State.is_balanced(self) -> Bool {
   opaque
-  every source: Source { @adds_up(source) }
+  (every source: Source { @adds_up(source) }) and every reel_id: Text { @accounts_for(reel_id) }
 }
 
 pub proof fn a_new_register_is_balanced() { claim State {}.is_balanced() }

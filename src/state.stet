@@ -162,7 +162,12 @@ pub fn State.cut_reel(edit self, edit tx: Tx, id: Str, sections: [Section]) {
 
   reel.cut = @add_pieces(edit tx, Source { reel: id }, reel.area(), sections)
   @reels.put(id, reel)
-  proof cutting_keeps_the_balance(old self, self, Source { reel: id })
+  proof cutting_adds_up(old self, self, Source { reel: id })
+  prove if (old self).is_balanced() {
+    every other: Text { @accounts_for(other) }
+  } by {
+    prove every other: Text { @accounts_for(other) } by { prove (old self).accounts_for(other) }
+  }
 }
 
 pub fn State.cut_roll(edit self, edit tx: Tx, id: Str, sections: [Section]) {
@@ -190,7 +195,14 @@ pub fn State.cut_roll(edit self, edit tx: Tx, id: Str, sections: [Section]) {
     other == source or @saved_cut(other) == (old self).saved_cut(other)
   }
 
-  proof cutting_keeps_the_balance(old self, self, source)
+  proof cutting_adds_up(old self, self, source)
+  prove every other: Text {
+    every position: Position {
+      @uses_by_rolls(other, position) == (old self).uses_by_rolls(other, position)
+    }
+  }
+
+  proof accounts_stay(old self, self)
 }
 
 // `trim` and the rolls that are new since `before` are just `pieces`, each with its area,
@@ -244,6 +256,7 @@ fn State.add_pieces(
   }
 
   claim if succeeds { @has_divided(old self, source, area, result.trim) }
+  claim if succeeds { @has_used(old self, source.reel, area, result.trim) }
 
   pieces = slitting.divide(area, sections) catch mismatch { fail mismatch.error() }
   var trim = List<Area>()
@@ -257,6 +270,18 @@ fn State.add_pieces(
       every position: Position {
         @rolls_at(other, position) - (old self).rolls_at(other, position)
           == if other == source {
+            pieces[..index].count(done => done.area.contains(position))
+              - trim.count(each => each.contains(position))
+          } else {
+            0
+          }
+      }
+    }
+
+    invariant every other: Text {
+      every position: Position {
+        @uses_by_rolls(other, position) - (old self).uses_by_rolls(other, position)
+          == if other == source.reel {
             pieces[..index].count(done => done.area.contains(position))
               - trim.count(each => each.contains(position))
           } else {
@@ -339,4 +364,5 @@ pub fn State.ship_roll(edit self, tx: Tx, id: Str) {
 
   roll.fate = :shipped(stamp(tx))
   @rolls.put(id, roll)
+  proof accounts_stay(old self, self)
 }

@@ -16,6 +16,20 @@ spec fn State.has_divided(self, before: State, source: Source, area: Area, trim:
   }
 }
 
+// Since `before`, rolls have used up all of `area` on this reel but the trim, and nothing else.
+spec fn State.has_used(self, before: State, reel_id: Text, area: Area, trim: [Area]) -> Bool {
+  every other: Text {
+    every position: Position {
+      @uses_by_rolls(other, position) - before.uses_by_rolls(other, position)
+        == if other == reel_id {
+          Int(area.contains(position)) - trim.count(each => each.contains(position))
+        } else {
+          0
+        }
+    }
+  }
+}
+
 // `source` has been cut since `before`, and nothing else has.
 spec fn State.has_cut_only(self, before: State, source: Source) -> Bool {
   before.saved_cut(source) is none
@@ -26,14 +40,29 @@ spec fn State.has_cut_only(self, before: State, source: Source) -> Bool {
     }
 }
 
-proof fn cutting_keeps_the_balance(before: State, after: State, source: Source) {
+proof fn cutting_adds_up(before: State, after: State, source: Source) {
   require after.has_cut_only(before, source)
-  claim if before.is_balanced() { after.is_balanced() }
+  claim if before.is_balanced() {
+    every other: Source { after.adds_up(other) }
+  }
 
   if before.is_balanced() {
     prove every other: Source { after.adds_up(other) } by {
       prove before.adds_up(other)
       cases other == source
     }
+  }
+}
+
+proof fn accounts_stay(before: State, after: State) {
+  require identical(before.reels, after.reels)
+  require every reel_id: Text {
+    every position: Position {
+      after.uses_by_rolls(reel_id, position) == before.uses_by_rolls(reel_id, position)
+    }
+  }
+
+  claim if before.is_balanced() {
+    every reel_id: Text { after.accounts_for(reel_id) }
   }
 }
