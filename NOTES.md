@@ -13,6 +13,7 @@
 4. Paper is used once. Nothing is cut twice or shipped twice, shipped after it was cut, or cut after it was shipped.
 5. Only planners record reels and cuts, only inspectors flag and clear defects, and only shipping clerks ship. Without a token, nobody sees or changes the register.
 6. What the register has confirmed is never lost or rewritten, even by a crash.
+7. A defect is open when it's flagged, and lies on a reel that's in the register.
 
 ## Other rules
 - A held roll may be cut again, to save the good paper around its defect.

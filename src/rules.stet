@@ -33,6 +33,19 @@ pub State is saved_state.Stored {
     kept_defects = tx.keeps_rule("a defect only changes by being cleared", defects_are_final)
     proved require kept_defects
 
+    // A defect that began cleared or off its reel would hold nothing.
+    defects_begin_open = defects.all_changes(before.defects, (_, old_defect, new_defect) => {
+      if old_defect is not none { return true }
+      new_defect is some(defect)
+        and defect.cleared is none
+        and reels.get(defect.reel) is some(reel)
+        and defect.position.across < reel.width_mm
+        and defect.position.along < reel.length_mm
+    })
+
+    kept_flags = tx.keeps_rule("a new defect is open, and lies on its reel", defects_begin_open)
+    proved require kept_flags
+
     only_free_rolls_ship = rolls.all_changes(before.rolls, (_, _, new_roll) => {
       not (new_roll is some(roll) and roll.fate is :shipped(_) and holds.is_held(after, roll))
     })

@@ -65,6 +65,21 @@ test "a defect only changes by being cleared" {
     == rule
 }
 
+test "a new defect is open, and lies on its reel" {
+  rule = "a new defect is open, and lies on its reel"
+  for new in [
+    Defect { ..defect, cleared: signed },
+    Defect { ..defect, reel: "MISSING" },
+    Defect { ..defect, position: Position { across: 100, along: 0 } },
+    Defect { ..defect, position: Position { across: 0, along: 1000 } },
+  ] {
+    expect broken_by(:inspector, state => state.defects.put("new", new)) == rule
+  }
+
+  corner = Defect { ..defect, position: Position { across: 99, along: 999 } }
+  expect broken_by(:inspector, state => state.defects.put("new", corner)) == ""
+}
+
 fn mark_shipped(edit state: State) {
   state.rolls.put("1", Roll { ..roll, fate: :shipped(signed) })
 }
