@@ -311,6 +311,32 @@ pub fn State.flag_defect(
   position: Position,
   description: Str,
 ) -> Text {
+  // Any position on a reel can be flagged, until the reel has 10,000 open defects.
+  claim succeeds
+    == ((old @reels).row(reel_id) is some(known)
+      and position.across < known.width_mm
+      and position.along < known.length_mm
+      and (old @defects).rows_with(it => it.open, reel_id).size() < 10_000)
+
+  claim if succeeds {
+    (old @defects).row(result) is none
+      and @defects.differs_only_at(old @defects, result)
+      and @defects.row(result) is some(saved)
+      and saved.reel == reel_id
+      and saved.position == position
+      and saved.description == description
+      and saved.flagged.by == old tx.user_id
+      and saved.cleared is none
+  }
+
+  // It holds every roll of the reel that contains the position, even one that's yet to be cut.
+  claim if succeeds {
+    every roll: Roll {
+      holds.is_held_by(self, roll, result)
+        == (roll.source.reel == reel_id and roll.area.contains(position))
+    }
+  }
+
   reel = @reel(reel_id)
   if not reel.area().contains(position) {
     fail error.new(
@@ -333,6 +359,16 @@ pub fn State.flag_defect(
 }
 
 pub fn State.clear_defect(edit self, tx: Tx, id: Str) {
+  // An open defect can always be cleared, and then holds nothing.
+  claim succeeds == ((old @defects).row(id) is some(was) and was.cleared is none)
+  claim if succeeds {
+    @defects.row(id)?.cleared is some(cleared) and cleared.by == tx.user_id
+  }
+
+  claim if succeeds {
+    every roll: Roll { not holds.is_held_by(self, roll, id) }
+  }
+
   // Clearing one defect releases none of the others' holds.
   claim @defects.differs_only_at(old @defects, id)
 
