@@ -55,6 +55,10 @@ fn view_roll_cut(state: State, id: Str) -> CutView {
 }
 
 fn cut_reel(planner: Planner, request: Request, id: Str, layout: Layout) -> Response {
+  claim before State.cut_reel(_, _, source, sections) {
+    source == id and sections == layout.sections
+  }
+
   database.write(request, planner.caller, (state, tx) => {
     state.cut_reel(edit tx, id, layout.sections)
     Created(view_reel_cut(state, id)).respond()
@@ -62,6 +66,10 @@ fn cut_reel(planner: Planner, request: Request, id: Str, layout: Layout) -> Resp
 }
 
 fn cut_roll(planner: Planner, request: Request, id: Str, layout: Layout) -> Response {
+  claim before State.cut_roll(_, _, source, sections) {
+    source == id and sections == layout.sections
+  }
+
   database.write(request, planner.caller, (state, tx) => {
     state.cut_roll(edit tx, id, layout.sections)
     Created(view_roll_cut(state, id)).respond()

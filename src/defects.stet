@@ -5,7 +5,7 @@ import server/verbs { Verbs }
 import ./access { Inspector }
 import ./paging { Page, PageQuery }
 import ./paper { Offset, Position }
-import ./state { database, Defect, Stamp }
+import ./state { database, Defect, Stamp, State }
 
 pub fn add_routes(edit router: http.Router<Text>) {
   router.write("POST /reels/:id/defects", flag_defect)
@@ -42,6 +42,13 @@ type Description = Text where it.char_count() <= 1000
 data NewDefect is Json { across_mm: Offset, along_mm: Offset, description: Description = "" }
 
 fn flag_defect(inspector: Inspector, request: Request, id: Str, new: NewDefect) -> Response {
+  claim before State.flag_defect(_, _, reel_id, flagged, description) {
+    reel_id == id
+      and flagged.across == new.across_mm
+      and flagged.along == new.along_mm
+      and description == new.description
+  }
+
   position = Position { across: new.across_mm, along: new.along_mm }
   database.write(request, inspector.caller, (state, tx) => {
     defect_id = state.flag_defect(edit tx, id, position, new.description)
@@ -50,6 +57,8 @@ fn flag_defect(inspector: Inspector, request: Request, id: Str, new: NewDefect) 
 }
 
 fn clear_defect(inspector: Inspector, request: Request, id: Str) -> Response {
+  claim before State.clear_defect(_, _, cleared) { cleared == id }
+
   database.write(request, inspector.caller, (state, tx) => {
     state.clear_defect(tx, id)
     http.json_of(200, view(id, state.defect(id)))

@@ -5,7 +5,7 @@ import server/verbs { Verbs }
 import ./access { Planner }
 import ./paging { Page, PageQuery }
 import ./paper { Extent }
-import ./state { database, Reel, ReelId, Stamp }
+import ./state { database, Reel, ReelId, Stamp, State }
 
 pub fn add_routes(edit router: http.Router<Text>) {
   router.write("POST /reels", register)
@@ -28,6 +28,10 @@ fn view(id: Str, reel: Reel) -> ReelView {
 data NewReel is Json { id: ReelId, width_mm: Extent, length_mm: Extent }
 
 fn register(planner: Planner, request: Request, new: NewReel) -> Response {
+  claim before State.register_reel(_, _, id, width_mm, length_mm) {
+    id == new.id and width_mm == new.width_mm and length_mm == new.length_mm
+  }
+
   database.write(request, planner.caller, (state, tx) => {
     state.register_reel(tx, new.id, new.width_mm, new.length_mm)
     Created(view(new.id, state.reel(new.id))).respond()

@@ -67,6 +67,8 @@ fn show(_: SignedIn<Text>, request: Request, id: Str) -> RollView {
 }
 
 fn ship_roll(clerk: Clerk, request: Request, id: Str) -> Response {
+  claim before State.ship_roll(_, _, shipped) { shipped == id }
+
   database.write(request, clerk.caller, (state, tx) => {
     state.ship_roll(tx, id)
     http.json_of(200, view_one(state, id))
