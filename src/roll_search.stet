@@ -22,6 +22,21 @@ data Search {
 // An empty `can_ship=` gets 400, so that it can't be mistaken for a list of free rolls.
 Search is http.Query { null_is_none = false }
 
+// What the filters mean, in terms of what's saved.
+spec fn Search.matches(self, state: State, roll: Roll) -> Bool {
+  is_held = any id: Text { holds.is_held_by(state, roll, id) }
+  (@reel is not some(reel) or roll.source.reel == reel)
+    and (match @status {
+      none => true
+      some(:in_stock) => roll.fate is :in_stock
+      some(:cut) => roll.fate is :cut(_)
+      some(:shipped) => roll.fate is :shipped(_)
+    })
+    and (@is_held is not some(wanted) or wanted == is_held)
+    and (@can_ship is not some(free) or free == (roll.fate is :in_stock and not is_held))
+    and (@held_by is not some(defect) or holds.is_held_by(state, roll, defect))
+}
+
 fn Search.accepts(self, roll: RollView) -> Bool {
   (@reel is none or @reel == roll.reel)
     and (@status is none or @status == roll.status)
@@ -32,15 +47,32 @@ fn Search.accepts(self, roll: RollView) -> Bool {
 
 // The only reel that can have a match, if there's one. An unknown reel or defect gets 404.
 fn Search.only_reel(self, state: State) -> Text? {
+  claim if succeeds and result is some(reel) {
+    every roll: Roll {
+      if @matches(state, roll) { roll.source.reel == reel }
+    }
+  }
+
   if @reel is some(id) { _ = state.reel(id) }
   if @held_by is some(id) { state.defect(id).reel } else { @reel }
 }
 
+// The only status that a match can have, if there's one.
 fn Search.only_status(self) -> Status? {
+  claim if result is some(status) {
+    every state: State {
+      every roll: Roll {
+        if @matches(state, roll) { roll.fate.status() == status }
+      }
+    }
+  }
+
   if @can_ship == true { :in_stock } else { @status }
 }
 
 fn Search.view_if_accepted(self, edit finder: Holds, id: Str, roll: Roll) -> RollView? {
+  claim (result is not none) == @matches(old finder.state, roll)
+
   view = rolls.view(edit finder, id, roll)
   if @accepts(view) { view } else { none }
 }
