@@ -24,8 +24,23 @@ type Step =
 
 type Steps = List<Step> where it.size <= 16
 
-data Sheet { path: Text, is_roll: Bool, rows: List<List<Text>>, status: Text = "in_stock" }
-data Flaw { id: Text, square: Text, is_open: Bool = true }
+type Status = in_stock | cut | shipped
+
+// A request for a list of rolls. `held_by` picks one of the defects, open or cleared.
+data Filters { reel: ReelIndex?, status: Status?, is_held: Bool?, can_ship: Bool?, held_by: u8? }
+
+type Limit = Int where 1 <= it <= 8
+type Searches = List<(Filters, Limit)> where it.size <= 3
+
+data Sheet {
+  path: Text,
+  reel: Text,
+  is_roll: Bool,
+  rows: List<List<Text>>,
+  status: Text = "in_stock",
+}
+
+data Flaw { id: Text, reel: Text, square: Text, is_open: Bool = true }
 data Model { sheets: List<Sheet> = [], flaws: List<Flaw> = [] }
 
 fn square(reel: Str, across: Int, along: Int) -> Text { "{reel} {across} {along}" }
@@ -77,7 +92,7 @@ fn Model.cut(edit self, index: Int, knives: Knives) {
   expect ids.size == grids.size
   @sheets[index].status = "cut"
   for at, id in ids {
-    @sheets.push(Sheet { path: "/rolls/{id}", is_roll: true, rows: grids[at] })
+    @sheets.push(Sheet { path: "/rolls/{id}", reel: sheet.reel, is_roll: true, rows: grids[at] })
   }
 }
 
@@ -86,7 +101,7 @@ fn Model.take_step(edit self, step: Step) {
     :cut(pick, knives) => @cut(Int(pick) % @sheets.size, knives)
     :flag(reel, across, along) => {
       id = flag(reels[reel], across, along).text_at("id")
-      @flaws.push(Flaw { id, square: square(reels[reel], across, along) })
+      @flaws.push(Flaw { id, reel: reels[reel], square: square(reels[reel], across, along) })
     }
     :clear(pick) => if not @flaws.is_empty() {
       edit flaw = @flaws[Int(pick) % @flaws.size]
@@ -134,21 +149,136 @@ fn Model.expect_same_rolls(self) {
     == expected.filter(roll => roll.can_ship).map(roll => roll.id)
 }
 
-test "the server agrees with a grid of paper squares" (first: Knives, steps: Steps) with scenarios {
+// Follows `next` to the end of a list. Each page but the last has to be full.
+fn expect_pages(path: Str, limit: Int, ids: [Text]) {
+  var from = "", seen = 0
+  loop {
+    page = clerk().get("{path}limit={limit}&from={from}")
+    wanted = ids[seen..].first_items(limit)
+    expect roll_ids(page, "items") == wanted
+    seen += wanted.size
+    expect (page.json_at("next") == "null") == (seen == ids.size)
+    if seen == ids.size { return }
+    from = page.text_at("next")
+  }
+}
+
+// Each filter narrows the list of all the rolls.
+fn Model.expect_same_search(self, filters: Filters, limit: Int) {
+  var path = "/rolls?", found = @sheets.filter(sheet => sheet.is_roll)
+  if filters.reel is some(reel) {
+    path.add("reel={reels[reel]}&")
+    found.retain(sheet => sheet.reel == reels[reel])
+  }
+
+  if filters.status is some(status) {
+    path.add("status={status}&")
+    found.retain(sheet => sheet.status == status.name)
+  }
+
+  if filters.is_held is some(is_held) {
+    path.add("is_held={is_held}&")
+    found.retain(sheet => @held_by(sheet).is_empty() != is_held)
+  }
+
+  if filters.can_ship is some(can_ship) {
+    path.add("can_ship={can_ship}&")
+    found.retain(sheet => @can_ship(sheet) == can_ship)
+  }
+
+  if filters.held_by is some(pick) and not @flaws.is_empty() {
+    flaw = @flaws[Int(pick) % @flaws.size]
+    path.add("held_by={flaw.id}&")
+    found.retain(sheet => @held_by(sheet).has(flaw.id))
+  }
+
+  expect_pages(path, limit, found.map(sheet => Text(sheet.path.trim_prefix("/rolls/"))))
+}
+
+fn Model.expect_same_defects(self, limit: Int) {
+  for reel in reels {
+    ids = @flaws.filter(flaw => flaw.reel == reel).map(flaw => flaw.id)
+    expect_pages("/reels/{reel}/defects?", limit, ids)
+  }
+}
+
+fn register_reels() -> Model {
+  var model = Model {}
+  for reel in reels {
+    _ = add_reel(reel, side, side)
+    rows =
+      List.filled_by(side, along => List.filled_by(side, across => square(reel, across, along)))
+    model.sheets.push(Sheet { path: "/reels/{reel}", reel, is_roll: false, rows })
+  }
+
+  model
+}
+
+test "the server agrees with a grid of paper squares" (
+  first: Knives,
+  steps: Steps,
+  searches: Searches,
+) with scenarios {
   set_time_limit(120s)
   with_server(() => {
-    var model = Model {}
-    for reel in reels {
-      _ = add_reel(reel, side, side)
-      rows =
-        List.filled_by(side, along => List.filled_by(side, across => square(reel, across, along)))
-      model.sheets.push(Sheet { path: "/reels/{reel}", is_roll: false, rows })
-    }
-
+    var model = register_reels()
     model.cut(0, first)  // so that even a short run has rolls to work on
     for step in steps {
       model.take_step(step)
       model.expect_same_rolls()
+      for (filters, limit) in searches { model.expect_same_search(filters, limit) }
+    }
+
+    model.expect_same_defects(2)
+  })
+}
+
+// Both reels get rolls of each status, held and free, and the two reels' rolls alternate in age.
+fn busy_mill() -> Model {
+  var model = register_reels()
+  for reel in 0..2 {
+    model.cut(reel, Knives { along: 0, across: 0b11111, trim: 0 })
+  }
+
+  for reel in 0..2 {
+    first = 2 + reel * side
+    for roll in [0, 1] {
+      model.cut(first + roll, Knives { along: 0b100, across: 0, trim: 0 })
+      model.take_step(:ship(u8(first + 2 + roll)))
+    }
+
+    // These are in a roll that was cut, one that has shipped and one in stock. The last is cleared.
+    for across in [0, 2, 4, 5] { model.take_step(:flag(reel, across, 0)) }
+    model.take_step(:clear(u8(model.flaws.size - 1)))
+  }
+
+  model.cut(2 + 4, Knives { along: 0b1, across: 0, trim: 0 })
+  model
+}
+
+// Generated searches mostly find nothing once they have a few filters, so this tries them all.
+test "every combination of filters agrees with the grid, page by page" with scenarios {
+  set_time_limit(120s)
+  with_server(() => {
+    model = busy_mill()
+    model.expect_same_rolls()
+    model.expect_same_defects(3)
+
+    either: List<Bool?> = [none, true, false]
+    picks: List<u8?> = [none, 0, 1, 2, 3, 6]
+    reel_choices: List<ReelIndex?> = [none, 0, 1]
+    statuses: List<Status?> = [none, :in_stock, :cut, :shipped]
+    for reel in reel_choices {
+      for status in statuses {
+        for is_held in either {
+          for can_ship in either {
+            for held_by in picks {
+              filters = Filters { reel, status, is_held, can_ship, held_by }
+              for limit in [1, 3] { model.expect_same_search(filters, limit) }
+            }
+          }
+        }
+      }
     }
   })
 }

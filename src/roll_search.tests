@@ -37,6 +37,17 @@ test "pages of free rolls skip the held ones" {
   })
 }
 
+test "a clerk who ships each page of free rolls misses none, and skips one that's just been held" {
+  query = each("can_ship=true", "can_ship=true&reel=A", "is_held=false")
+  with_server(() => {
+    ids = four_rolls("A")
+    first = clerk().get("/rolls?{query}&limit=2")
+    for id in roll_ids(first, "items") { expect ship(id).status() == 200 }
+    _ = flag("A", 10, 400)
+    expect found("{query}&limit=2&from={first.text_at("next")}") == [ids[3]]
+  })
+}
+
 test "a filter that makes no sense is refused" {
   with_server(() => {
     for query in ["can_ship=", "can_ship=maybe", "status=lost", "limit=0", "limit=201"] {
