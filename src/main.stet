@@ -16,6 +16,11 @@ import ./rolls
 import ./state { database }
 
 fn add_routes(edit router: http.Router<Text>, staff_file: Path) {
+  // Only the health check is open to someone who hasn't signed in.
+  claim before http.Router.adds(_, route, _) {
+    route.entry is :credential or route.text == "GET /healthz"
+  }
+
   reels.add_routes(edit router)
   cuts.add_routes(edit router)
   rolls.add_routes(edit router)
