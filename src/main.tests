@@ -126,6 +126,30 @@ test "whatever fails, what was confirmed is kept, no cut is half saved, and a re
   })
 }
 
+test "whatever fails, a confirmed reel or clearing is kept, and a roll ships only once it's cleared" {
+  with_server(() => {
+    id = four_rolls("R-1")[0]
+    defect = flag("R-1", 10, 0).text_at("id")
+    replies = simulate(() => tasks.map_index(4, index => match index {
+      0 | 1 => signed_in(["ida", "ian"][index]).post("/defects/{defect}/clear", "")
+      2 => ship(id)
+      else => add_reel("R-2")
+    }))
+
+    shown = clerk().get("/defects/{defect}")
+    for index, name in ["ida", "ian"] {
+      if replies[index].end is :status(200) { expect shown.text_at("cleared.by") == name }
+    }
+
+    is_open = shown.json_at("cleared") == "null"
+    stored = clerk().get("/rolls/{id}")
+    expect stored.json_at("is_held") == "{is_open}"
+    if is_open { expect stored.text_at("status") == "in_stock" }
+    if replies[2].end is :status(200) { expect stored.text_at("status") == "shipped" }
+    if replies[3].end is :status(201) { expect clerk().get("/reels/R-2").body == replies[3].body }
+  })
+}
+
 // Takes a reel through each step, so that the search has requests to start from.
 fn set_up(name: Str) -> Customer {
   reel = name.upper_ascii()
