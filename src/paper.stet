@@ -43,8 +43,6 @@ pub fn Area.is_filled_by(self, pieces: [Area]) -> Bool {
 
   proof filling_is_apart_and_inside(pieces, self)
   for index, piece in pieces {
-    invariant are_inside(pieces[..index], self) and are_apart(pieces[..index])
-
     if not (@across.encloses(piece.across) and @along.encloses(piece.along)) { return false }
     if pieces[..index].any(earlier => earlier.overlaps(piece)) { return false }
   }

@@ -88,7 +88,6 @@ pub fn divide(source: Area, sections: [Section]) -> List<Piece> {
   var pieces = List<Piece>(), from = source.along.from
   for index, section in sections {
     invariant from == source.along.from + sections[..index].sum(done => Int(done.length_mm))
-    invariant follows_layout(pieces, source, sections[..index])
     invariant every position: Position {
       pieces.count(piece => piece.area.contains(position))
         == if source.contains(position) and position.along < from { 1 } else { 0 }

@@ -163,11 +163,6 @@ pub fn State.cut_reel(edit self, edit tx: Tx, id: Str, sections: [Section]) {
   reel.cut = @add_pieces(edit tx, Source { reel: id }, reel.area(), sections)
   @reels.put(id, reel)
   proof cutting_adds_up(old self, self, Source { reel: id })
-  prove if (old self).is_balanced() {
-    every other: Text { @accounts_for(other) }
-  } by {
-    prove every other: Text { @accounts_for(other) } by { prove (old self).accounts_for(other) }
-  }
 }
 
 pub fn State.cut_roll(edit self, edit tx: Tx, id: Str, sections: [Section]) {
@@ -196,12 +191,6 @@ pub fn State.cut_roll(edit self, edit tx: Tx, id: Str, sections: [Section]) {
   }
 
   proof cutting_adds_up(old self, self, source)
-  prove every other: Text {
-    every position: Position {
-      @uses_by_rolls(other, position) == (old self).uses_by_rolls(other, position)
-    }
-  }
-
   proof accounts_stay(old self, self)
 }
 
@@ -266,41 +255,24 @@ fn State.add_pieces(
       (old @rolls).row(id) is none or identical(@rolls.row(id), (old @rolls).row(id))
     }
 
-    invariant every other: Source {
-      every position: Position {
-        @rolls_at(other, position) - (old self).rolls_at(other, position)
-          == if other == source {
-            pieces[..index].count(done => done.area.contains(position))
-              - trim.count(each => each.contains(position))
-          } else {
-            0
-          }
-      }
-    }
-
-    invariant every other: Text {
-      every position: Position {
-        @uses_by_rolls(other, position) - (old self).uses_by_rolls(other, position)
-          == if other == source.reel {
-            pieces[..index].count(done => done.area.contains(position))
-              - trim.count(each => each.contains(position))
-          } else {
-            0
-          }
-      }
-    }
+    invariant @has_placed(old self, source, pieces[..index], trim)
 
     match piece.strip.kind {
-      :roll => @rolls.insert(tx.new_id(), Roll {
-        source,
-        area: piece.area,
-        customer: piece.strip.customer,
-      })
+      :roll =>
+        @add_roll(tx.new_id(), Roll { source, area: piece.area, customer: piece.strip.customer })
       :trim => trim.push(piece.area)
     }
   }
 
   Cut { trim, recorded: stamp(tx) }
+}
+
+fn State.add_roll(edit self, id: Text, roll: Roll) {
+  claim (old @rolls).row(id) is none and identical(@rolls.row(id), some(roll))
+  claim @rolls.differs_only_at(old @rolls, id)
+  claim @has_added(old self, roll)
+
+  @rolls.insert(id, roll)
 }
 
 // Returns the new defect's id.

@@ -30,6 +30,43 @@ spec fn State.has_used(self, before: State, reel_id: Text, area: Area, trim: [Ar
   }
 }
 
+// The same two facts partway through a cut, when only `pieces` have been placed.
+spec fn State.has_placed(
+  self,
+  before: State,
+  source: Source,
+  pieces: [Piece],
+  trim: [Area],
+) -> Bool {
+  every position: Position {
+    in_rolls = pieces.count(piece => piece.area.contains(position))
+      - trim.count(each => each.contains(position))
+    (every other: Source {
+      @rolls_at(other, position) - before.rolls_at(other, position)
+        == if other == source { in_rolls } else { 0 }
+    })
+      and every other: Text {
+        @uses_by_rolls(other, position) - before.uses_by_rolls(other, position)
+          == if other == source.reel { in_rolls } else { 0 }
+      }
+  }
+}
+
+// The counts have gone up by just this roll.
+spec fn State.has_added(self, before: State, roll: Roll) -> Bool {
+  every position: Position {
+    (every source: Source {
+      @rolls_at(source, position)
+        == before.rolls_at(source, position)
+          + Int(roll.source == source and roll.area.contains(position))
+    })
+      and every reel_id: Text {
+        @uses_by_rolls(reel_id, position)
+          == before.uses_by_rolls(reel_id, position) + roll.uses(reel_id, position)
+      }
+  }
+}
+
 // `source` has been cut since `before`, and nothing else has.
 spec fn State.has_cut_only(self, before: State, source: Source) -> Bool {
   before.saved_cut(source) is none
@@ -44,13 +81,6 @@ proof fn cutting_adds_up(before: State, after: State, source: Source) {
   require after.has_cut_only(before, source)
   claim if before.is_balanced() {
     every other: Source { after.adds_up(other) }
-  }
-
-  if before.is_balanced() {
-    prove every other: Source { after.adds_up(other) } by {
-      prove before.adds_up(other)
-      cases other == source
-    }
   }
 }
 

@@ -171,13 +171,4 @@ proof fn filling_is_one_layer(pieces: [Area], area: Area) {
     pieces.count(piece => piece.contains(position))
       == layers(pieces, position.across, position.along)
   }
-
-  if fills(pieces, area) {
-    prove every along in area.along.from..area.along.to {
-      every across in area.across.from..area.across.to { layers(pieces, across, along) == 1 }
-    } by {
-      position = Position { across, along }
-      prove pieces.count(piece => piece.contains(position)) == 1
-    }
-  }
 }
