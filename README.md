@@ -59,14 +59,37 @@ A refusal has a code in `error`, and a `message`:
 | 422 | `widths_mismatch`, `lengths_mismatch` or `off_reel` |
 
 ## What's proved and what's tested
-**Proved,** taking the store's tables on trust:
-- A layout fits if its lengths and widths add up exactly, and never otherwise. Each position in what was cut then lies in exactly one of its pieces, and no piece reaches outside.
+**Proved for every route,** including any that's added later:
+- The saved rolls and trim of each cut fill what was cut, with no gap or overlap, and no roll comes from something that wasn't cut.
+- However many generations there are, each position on a reel that has been cut is in stock, shipped or trim, exactly once.
+- A held roll doesn't ship.
+- A new defect is open, and lies on a reel that's in the register.
+- No record is removed or rewritten. A reel can only be cut, a roll cut or shipped, and a defect cleared, each just once.
+- Only `GET /healthz` is open to someone who hasn't signed in.
+
+**Proved of each step:**
+
+| Step | It's accepted exactly when | It then saves |
+|-|-|-|
+| Registering | The id is new | An uncut reel of that width and length |
+| Cutting | The reel is uncut or the roll is in stock, and the lengths and widths add up exactly | Just the layout's rolls and trim, each where the layout lists it, with its size, kind and customer |
+| Flagging | The position is on the reel, which has fewer than 10,000 open defects | An open defect at that position, and changes no other |
+| Clearing | The defect is open | That it's cleared, so that it holds nothing, and changes no other |
+| Shipping | The roll is in stock, and nothing holds it | That it has shipped, and changes no other roll |
+
+Each of those routes gives its step the id and the measurements that it read from the request.
+
+**Proved of holds and lists:**
 - A roll's `held_by` has exactly the open defects of its reel that lie within its recorded bounds, whatever its generation and whenever it was cut. `is_held` and `can_ship` agree with that.
-- No route ships a held roll, and the step that ships never refuses a free roll that's in stock.
-- No route removes a record or rewrites one. A reel can only be cut, a roll cut or shipped, and a defect cleared, each just once.
+- The filters on `GET /rolls` accept a roll exactly when it meets all of them, and no such roll is outside the reel or the status that the search narrows itself to. Walking those rolls and dividing them into pages is only tested.
+
+**Where the proofs stop:**
+- They take the store's tables and the HTTP library on trust, and say nothing of a request that panics or runs out of time, memory or disk.
+- The first two rules are proved to hold in a new register, and to be kept by every change. Nothing reads through a data folder to confirm them, as after it's been edited by hand.
+- They're about what a step accepts and saves. Reading the request, the limits on its fields, committing the change and the rest of the reply are only tested.
 
 **Checked at every change,** which isn't saved if it fails:
-- The rolls and trim that are saved fill what was cut, with no gap or overlap.
-- The change is made by someone whose job it is.
+- The change is made by someone whose job it is. This isn't proved.
+- As a second defense, that each new cut adds up, and the three rules above on shipping, new defects and rewriting. The check on cuts is proved to pass exactly the pieces that fill their source. It looks at everything that the change cut or added a roll to, given the list of changed rows, which is itself checked on every call.
 
-**Only tested:** signing in, that pieces and defects are saved where the request put them, the lists and their filters, staff acting at once, and surviving crashes and disk faults. One test compares the server with a model that cuts up grids of paper squares, and test/largest.stet runs the largest input through the built server.
+**Only tested:** which token is whose, the order of lists and their pages, staff acting at once, and surviving crashes and disk faults. src/model.tests compares the server with a model that cuts up grids of paper squares, under generated work and searches, and under every combination of filters, page by page. test/largest.stet runs the largest input through the built server.
