@@ -24,5 +24,6 @@
 - A token has one role. A role other than 1, 2 or 3 can only read.
 - Changes to the staff file take effect within a few seconds. A file that's invalid or lists nobody is ignored, and the tokens from before still work. To remove everyone, leave only a comment in it and send SIGHUP.
 - A width or a length is at most 1,000 km, and a cut makes at most 2,000 pieces, counting trim. A reel has at most 10,000 open defects.
+- When memory is nearly full, reels and cuts are refused with 507, but defects can still be flagged for as long as rolls can ship. Only a flag with a long description (some hundreds of bytes) may be refused sooner, so send it again with a short one.
 - A customer has at most 100 characters, and a defect's description 1,000.
 - Reels are listed by id. Rolls and defects are listed oldest first, and a cut's rolls in the order of its layout.
