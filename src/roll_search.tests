@@ -57,3 +57,13 @@ test "a filter that makes no sense is refused" {
     for query in ["reel=A", "held_by=x"] { expect clerk().get("/rolls?{query}").status() == 404 }
   })
 }
+
+test "a misspelled filter is refused, and doesn't list held rolls as free ones" {
+  with_server(() => {
+    _ = four_rolls("A")
+    _ = flag("A", 10, 0)
+    for query in ["canship=true", "held=false", "can_ship=true&customer=Acme"] {
+      expect clerk().get("/rolls?{query}").status() == 400
+    }
+  })
+}
