@@ -47,7 +47,7 @@ A piece includes its `from` and not its `to`. So **a defect right on a cut belon
 
 A roll's `status` is `in_stock`, `cut` or `shipped`. Its `held_by` lists the open defects in it, and `can_ship` is true if it's in stock and there are none.
 
-A list returns `items` and `next`. Pass `next` as `from` for the following page, and set a page's size with `limit`, up to 200. To retry a write safely, send it with an `Idempotency-Key` header.
+A list returns `items` and `next`. Pass `next` as `from` for the following page, and set a page's size with `limit`, up to 200. A list refuses any parameter that it doesn't have. To retry a write safely, send it with an `Idempotency-Key` header.
 
 A refusal has a code in `error`, and a `message`:
 

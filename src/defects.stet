@@ -66,6 +66,7 @@ fn clear_defect(inspector: Inspector, request: Request, id: Str) -> Response {
 }
 
 fn list(_: SignedIn<Text>, request: Request, id: Str, query: PageQuery) -> Page<DefectView> {
+  paging.check_names<PageQuery>(request)
   database.read(request, state => {
     _ = state.reel(id)  // An unknown reel gets 404, and doesn't look free of defects.
     rows = state.defects.all_with_key(it => it.reel, id)

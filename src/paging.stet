@@ -1,5 +1,8 @@
-// How lists are sent in pages.
+// How lists are asked for, and sent in pages.
+import error
+import format
 import json { Json }
+import url
 import server/http
 
 pub type PageSize = Int where 1 <= it <= 200
@@ -10,3 +13,16 @@ pub data PageQuery is http.Query { from: Text = "", limit: PageSize = 50 }
 // `next` is null on the last page.
 pub data Page<T> { items: List<T>, next: Text? }
 pub Page<T: Json> is Json { writes_null = true }
+
+// Refuses a parameter that isn't a field of the list's query. The library would skip it, and a list
+// that wasn't filtered would pass for one that was.
+pub fn check_names<Query: http.Query>(request: http.Request) {
+  known = format.names_of<Query, http.InQuery>() catch _ { panic("a query is a record") }
+  (_, sent) = request.target().cut('?')
+  for param in url.parse_query(sent else "") {
+    if not known.has(param.name) {
+      unknown = error.bad_request("isn't a known parameter", code: "unknown_name")
+      fail error.with_field(unknown, param.name)
+    }
+  }
+}

@@ -39,6 +39,7 @@ fn register(planner: Planner, request: Request, new: NewReel) -> Response {
 }
 
 fn list(_: SignedIn<Text>, request: Request, query: PageQuery) -> Page<ReelView> {
+  paging.check_names<PageQuery>(request)
   database.read(request, state => {
     page = state.reels.all().page(query.from, query.limit, (id, reel) => some(view(id, reel)))
     Page { items: page.items, next: page.next }

@@ -80,6 +80,7 @@ fn Search.view_if_accepted(self, edit finder: Holds, id: Str, roll: Roll) -> Rol
 // Walks the narrowest index that it can, so that finding free rolls doesn't read years of
 // shipments.
 fn list(_: SignedIn<Text>, request: Request, search: Search) -> Page<RollView> {
+  paging.check_names<Search>(request)
   database.read(request, state => {
     var finder = Holds(state)
     page = if search.only_reel(state) is some(reel) {
