@@ -1,5 +1,8 @@
 import server/scenarios
-import ./mill { add_reel, clerk, cut, planner, refusal, roll, roll_ids, section, trim, with_server }
+import ./mill {
+  add_reel, clerk, cut, layout_json, planner, refusal, roll, roll_ids, section, trim, with_server,
+}
+import ./slitting { Strip }
 
 with scenarios
 
@@ -79,6 +82,15 @@ test "a cut makes at most 2,000 pieces" {
     expect cut("/reels/R-1", [section(1000, List.filled(2001, trim(1)))]).status() == 400
     expect cut("/reels/R-1", [section(1000, List.filled(1999, trim(1)) + [roll(2)])]).status()
       == 201
+  })
+}
+
+test "the largest layout is accepted from a client that escapes its text" {
+  with_server(() => {
+    _ = add_reel("R-1", width: 2000)
+    strip = Strip { ..roll(1), customer: "𠮷".repeat(100) }
+    body = layout_json([section(1000, List.filled(2000, strip))]).replace("𠮷", `\ud842\udfb7`)
+    expect planner().post("/reels/R-1/cut", body).status() == 201
   })
 }
 
