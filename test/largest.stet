@@ -39,6 +39,11 @@ fn strips(count: Int, width_mm: Int) -> List<Strip> {
   List.filled(count, Strip { width_mm, customer: "🧻".repeat(100) })
 }
 
+// A body as a wordy client would send it: indented, and with 12 bytes for a character.
+fn at_length<T: Json>(body: T) -> Text {
+  json.pretty(json.encode(body), "    ").replace("🧻", `\ud83e\uddfb`)
+}
+
 fn ensure(holds: Bool, what: Str) {
   if not holds { panic("expected that {what}") }
 }
@@ -55,7 +60,7 @@ fn main() {
 
   var server = start()
   (planner, inspector, clerk) = (client("planner"), client("inspector"), client("clerk"))
-  _ = planner.post_json<Row>("/reels", json.encode(Reel {
+  _ = planner.post_json<Row>("/reels", at_length(Reel {
     id: "BIG",
     width_mm: side,
     length_mm: side,
@@ -66,18 +71,18 @@ fn main() {
     for index in worker..defect_count by 20 {
       across_mm = index % (roll_count - 1) * roll_width
       defect = NewDefect { across_mm, along_mm: side - 1, description: "🧻".repeat(1000) }
-      _ = inspector.post_json<Row>("/reels/BIG/defects", json.encode(defect))
+      _ = inspector.post_json<Row>("/reels/BIG/defects", at_length(defect))
     }
   })
 
   began = Clock.monotonic()
   slit = Layout { sections: [Section { length_mm: side, strips: strips(roll_count, roll_width) }] }
-  rolls = planner.post_json<Cut>("/reels/BIG/cut", json.encode(slit)).rolls
+  rolls = planner.post_json<Cut>("/reels/BIG/cut", at_length(slit)).rolls
   ensure(rolls.sum(roll => roll.held_by.size) == defect_count, "each defect holds one roll")
 
   short = Section { length_mm: side / roll_count, strips: strips(1, roll_width) }
   again = Layout { sections: List.filled(roll_count, short) }
-  children = planner.post_json<Cut>("/rolls/{rolls[0].id}/cut", json.encode(again)).rolls
+  children = planner.post_json<Cut>("/rolls/{rolls[0].id}/cut", at_length(again)).rolls
   ensure(children[roll_count - 1].held_by == rolls[0].held_by, "the last child has the holds")
 
   free = rolls[roll_count - 1].id
