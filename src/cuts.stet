@@ -11,7 +11,8 @@ import ./slitting { Section }
 import ./state { database, Cut, Source, Stamp, State }
 
 pub fn add_routes(edit router: http.Router<Text>) {
-  router.with(http.Options { max_body: 2 << 20 }, group => {
+  // The largest layout takes about 3 MB once it's indented and its customers are escaped.
+  router.with(http.Options { max_body: 4 << 20 }, group => {
     group.write("POST /reels/:id/cut", cut_reel)
     group.write("POST /rolls/:id/cut", cut_roll)
   })
