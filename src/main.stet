@@ -16,11 +16,6 @@ import ./rolls
 import ./state { database }
 
 fn add_routes(edit router: http.Router<Text>, staff_file: Path) {
-  // Only the health check is open to someone who hasn't signed in.
-  claim before http.Router.adds(_, route, _) {
-    route.entry is :credential or route.text == "GET /healthz"
-  }
-
   reels.add_routes(edit router)
   cuts.add_routes(edit router)
   rolls.add_routes(edit router)
@@ -31,6 +26,11 @@ fn add_routes(edit router: http.Router<Text>, staff_file: Path) {
 }
 
 fn main() {
+  // Only the health check is open to someone who hasn't signed in.
+  claim before http.Router.adds(_, route, _) {
+    route.entry is :credential or route.text == "GET /healthz"
+  }
+
   system.private_file_modes()  // so that this machine's other users can't read what it saves
   host = settings.host("HOST") else "127.0.0.1"
   port = settings.port("PORT") else 8080

@@ -154,7 +154,9 @@ pub fn State.cut_reel(edit self, edit tx: Tx, id: Str, sections: [Section]) {
       and @has_gained(old self, Source { reel: id }, cut.trim, slitting.divide(area, sections))
   }
 
-  claim @reels.differs_only_at(old @reels, id)
+  // Nothing else changes, so a cut can't release a hold or use up another roll.
+  claim @reels.differs_only_at(old @reels, id) and identical(@defects, old @defects)
+  claim every other: Text { @keeps_roll(old self, other) }
   claim if succeeds and (old self).is_balanced() { @is_balanced() }
 
   var reel = @reel(id)
@@ -179,6 +181,9 @@ pub fn State.cut_roll(edit self, edit tx: Tx, id: Str, sections: [Section]) {
       and @has_gained(old self, source, cut.trim, slitting.divide(was.area, sections))
   }
 
+  // Nothing else changes.
+  claim identical(@reels, old @reels) and identical(@defects, old @defects)
+  claim every other: Text { other == id or @keeps_roll(old self, other) }
   claim if succeeds and (old self).is_balanced() { @is_balanced() }
 
   var roll = @roll(id)
@@ -192,6 +197,11 @@ pub fn State.cut_roll(edit self, edit tx: Tx, id: Str, sections: [Section]) {
 
   proof cutting_adds_up(old self, self, source)
   proof accounts_stay(old self, self)
+}
+
+// If there was such a roll `before`, it's still as it was.
+spec fn State.keeps_roll(self, before: State, id: Text) -> Bool {
+  before.rolls.row(id) is none or identical(@rolls.row(id), before.rolls.row(id))
 }
 
 // `trim` and the rolls that are new since `before` are just `pieces`, each with its area,
@@ -240,10 +250,7 @@ fn State.add_pieces(
     @has_gained(old self, source, result.trim, slitting.divide(area, sections))
   }
 
-  claim every id: Text {
-    (old @rolls).row(id) is none or identical(@rolls.row(id), (old @rolls).row(id))
-  }
-
+  claim every id: Text { @keeps_roll(old self, id) }
   claim if succeeds { @has_divided(old self, source, area, result.trim) }
   claim if succeeds { @has_used(old self, source.reel, area, result.trim) }
 
@@ -251,10 +258,7 @@ fn State.add_pieces(
   var trim = List<Area>()
   for index, piece in pieces {
     invariant @has_gained(old self, source, trim, pieces[..index])
-    invariant every id: Text {
-      (old @rolls).row(id) is none or identical(@rolls.row(id), (old @rolls).row(id))
-    }
-
+    invariant every id: Text { @keeps_roll(old self, id) }
     invariant @has_placed(old self, source, pieces[..index], trim)
 
     match piece.strip.kind {
