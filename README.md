@@ -12,6 +12,8 @@ Each line of staff.txt has a name, a role and a token. Role 1 is a planner, 2 an
 
 It listens on 127.0.0.1:8080 and saves the register in data/. To change that, set `HOST`, `PORT`, `HOSTS` (the names that it's called by), `DATA` or `STAFF_FILE`. It speaks plain HTTP, so put it behind a proxy with TLS before you open it to a network.
 
+After the first write, set `DATA_THERE=1`, or a wrong folder starts an empty register. Back that folder up, since it's the only copy. The whole register is also kept in memory, at about 130 MB for a million rolls, and takes no more reels or cuts once it has used three quarters of the machine's, or of `STET_MEMORY`.
+
 This slits a reel into two rolls, flags a hole in the first, and lists the one that's still free:
 
     as() { curl -s -H "Authorization: Bearer $1" -H 'Content-Type: application/json' "127.0.0.1:8080$2" "${@:3}"; echo; }
@@ -28,6 +30,8 @@ This slits a reel into two rolls, flags a hole in the first, and lists the one t
 Everything is in whole millimeters. A position is measured on the parent reel, `across` from its front edge and `along` from its start, even for a roll that was cut from another.
 
 A cut divides a reel or a roll into **sections** along its length, and each section into **strips** across its width. The sections have to add up to the length, and each section's strips to the width. Record waste as trim, and paper that's left for later as a roll, which can be cut again.
+
+**List sections from the parent reel's start, and strips from its front edge,** even if the roll unwinds from its other end. The register can't tell that a layout is back to front, and would hold the wrong roll.
 
 A piece includes its `from` and not its `to`. So **a defect right on a cut belongs to the piece that starts there**, and positions across a 2,500 mm reel go from 0 to 2,499.
 
@@ -47,7 +51,9 @@ A piece includes its `from` and not its `to`. So **a defect right on a cut belon
 
 A roll's `status` is `in_stock`, `cut` or `shipped`. Its `held_by` lists the open defects in it, and `can_ship` is true if it's in stock and there are none.
 
-A list returns `items` and `next`. Pass `next` as `from` for the following page, and set a page's size with `limit`, up to 200. A list refuses any parameter that it doesn't have. To retry a write safely, send it with an `Idempotency-Key` header.
+A list returns `items` and `next`. Pass `next` as `from` for the following page, and set a page's size with `limit`, up to 200. A page of large items may be shorter, so go on until `next` is null. A list refuses any parameter that it doesn't have.
+
+To retry a write safely, send it with an `Idempotency-Key` header. For a day, a repeat gets the first reply, with the holds as they were then, or 409 `already_done` if that reply was too large to keep.
 
 A refusal has a code in `error`, and a `message`:
 
@@ -57,6 +63,7 @@ A refusal has a code in `error`, and a `message`:
 | 403 | `wrong_role` |
 | 409 | `held`, `already_cut`, `already_shipped`, `already_cleared`, `reel_exists` or `too_many_defects` |
 | 422 | `widths_mismatch`, `lengths_mismatch` or `off_reel` |
+| 507 | The memory or the disk is full |
 
 ## What's proved and what's tested
 **Proved for every route,** including any that's added later:
@@ -72,7 +79,7 @@ A refusal has a code in `error`, and a `message`:
 | Step | It's accepted exactly when | It then saves |
 |-|-|-|
 | Registering | The id is new | An uncut reel of that width and length |
-| Cutting | The reel is uncut or the roll is in stock, and the lengths and widths add up exactly | Just the layout's rolls and trim, each where the layout lists it, with its size, kind and customer |
+| Cutting | The reel is uncut or the roll is in stock, and the lengths and widths add up exactly | Just the layout's rolls and trim, each where the layout lists it, with its size, kind and customer, and changes no defect or other roll |
 | Flagging | The position is on the reel, which has fewer than 10,000 open defects | An open defect at that position, and changes no other |
 | Clearing | The defect is open | That it's cleared, so that it holds nothing, and changes no other |
 | Shipping | The roll is in stock, and nothing holds it | That it has shipped, and changes no other roll |
@@ -92,4 +99,4 @@ Each of those routes gives its step the id and the measurements that it read fro
 - The change is made by someone whose job it is. This isn't proved.
 - As a second defense, that each new cut adds up, and the three rules above on shipping, new defects and rewriting. The check on cuts is proved to pass exactly the pieces that fill their source. It looks at everything that the change cut or added a roll to, given the list of changed rows, which is itself checked on every call.
 
-**Only tested:** which token is whose, the order of lists and their pages, staff acting at once, and surviving crashes and disk faults. src/model.tests compares the server with a model that cuts up grids of paper squares, under generated work and searches, and under every combination of filters, page by page. test/largest.stet runs the largest input through the built server.
+**Only tested:** which token is whose, the order of lists and their pages, refusing unknown parameters, staff acting at once, flagging when memory is full, and surviving crashes and disk faults. src/model.tests compares the server with a model that cuts up grids of paper squares, under generated work and searches, and under every combination of filters, page by page. test/largest.stet runs the largest input through the built server, and test/full.stet fills its memory.
