@@ -1,6 +1,7 @@
-import server/scenarios
+import server/scenarios { kill, start }
 import ./mill {
-  add_reel, clerk, cut, layout_json, planner, refusal, roll, roll_ids, section, trim, with_server,
+  add_reel, clerk, cut, cut_from, flag, layout_json, planner, refusal, roll, roll_ids, section,
+  ship, trim, with_server,
 }
 import ./slitting { Strip }
 
@@ -119,4 +120,68 @@ test "a roll is cut again, and its pieces are placed on the parent reel" {
     expect roll_ids(clerk().get("/reels/R-1/cut")) == [parent]
     expect refusal(cut(path, layout)) == "409 already_cut"
   })
+}
+
+// Each piece's bounds across the reel and then along it, as in "0-40 400-1000".
+fn bounds(reply: scenarios.Reply, list: Str = "rolls") -> List<Text> {
+  List.filled_by(reply.int_at("{list}.size"), index => {
+    at = "{list}.{index}"
+    across = "{reply.int_at("{at}.across_mm.from")}-{reply.int_at("{at}.across_mm.to")}"
+    "{across} {reply.int_at("{at}.along_mm.from")}-{reply.int_at("{at}.along_mm.to")}"
+  })
+}
+
+fn held_rolls(defect: scenarios.Reply) -> List<Text> {
+  roll_ids(clerk().get("/rolls?held_by={defect.text_at("id")}"), "items")
+}
+
+test "a cut in the rewinder's order holds the roll that has the hole" {
+  with_server(() => {
+    _ = add_reel("A", 2500, 12_000)
+    slit = [section(2000, [trim(2500)]), section(10_000, [trim(100), roll(1200), roll(1200)])]
+    first = cut_from("/reels/A", none, none, slit)
+    expect bounds(first) == ["100-1300 2000-12000", "1300-2500 2000-12000"]
+    (p, q) = (roll_ids(first)[0], roll_ids(first)[1])
+    expect held_rolls(flag("A", 200, 11_000)) == [p]
+
+    rewound = [section(2000, [roll(1200)]), section(8000, [roll(1200)])]
+    expect cut_from("/rolls/{p}", none, none, rewound).status() == 400
+    expect bad_field(cut_from("/rolls/{p}", "end", none, rewound)) == "strips_from"
+    expect bad_field(cut_from("/rolls/{p}", "outer", "front", rewound)) == "sections_from"
+    expect clerk().get("/rolls/{p}").text_at("status") == "in_stock"
+
+    second = cut_from("/rolls/{p}", "end", "front", rewound)
+    expect second.status() == 201
+    expect bounds(second) == ["100-1300 10000-12000", "100-1300 2000-10000"]
+    expect refusal(ship(roll_ids(second)[0])) == "409 held"
+    expect ship(roll_ids(second)[1]).status() == 200
+
+    turned = [section(10_000, [trim(50), roll(400), roll(750)])]
+    third = cut_from("/rolls/{q}", "start", "back", turned)
+    expect bounds(third, "trim") == ["2450-2500 2000-12000"]
+    expect bounds(third) == ["2050-2450 2000-12000", "1300-2050 2000-12000"]
+    expect held_rolls(flag("A", 2050, 5000)) == [q, roll_ids(third)[0]]
+  })
+}
+
+test "a cut that's listed from the end and the back keeps its order, even after a restart" {
+  with_server(() => {
+    _ = add_reel("B", 1000, 1000)
+    defect = flag("B", 900, 700)
+    layout = [section(300, [roll(100), roll(900)]), section(700, [roll(1000)])]
+    made = cut_from("/reels/B", "end", "back", layout)
+    expect made.status() == 201
+    expect bounds(made) == ["900-1000 700-1000", "0-900 700-1000", "0-1000 0-700"]
+    expect held_rolls(defect) == [roll_ids(made)[0]]
+
+    kill()
+    start([])
+    expect clerk().get("/reels/B/cut").body == made.body
+    expect clerk().get("/rolls?reel=B").json_at("items") == made.json_at("rolls")
+  })
+}
+
+fn bad_field(reply: scenarios.Reply) -> Text {
+  expect reply.status() == 400
+  reply.text_at("field")
 }

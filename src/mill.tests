@@ -45,6 +45,14 @@ pub fn cut(source: Str, sections: List<Section>) -> Reply {
   planner().post("{source}/cut", layout_json(sections))
 }
 
+// A direction that's none is left out of the request.
+pub fn cut_from(source: Str, sections_from: Str?, strips_from: Str?, sections: List<Section>) -> Reply {
+  var body = json.object().put("sections", sections)
+  if sections_from is some(end) { body = body.put("sections_from", end) }
+  if strips_from is some(edge) { body = body.put("strips_from", edge) }
+  planner().post("{source}/cut", body.finish())
+}
+
 pub fn roll_ids(reply: Reply, list: Str = "rolls") -> List<Text> {
   List.filled_by(reply.int_at("{list}.size"), index => reply.text_at("{list}.{index}.id"))
 }
