@@ -131,6 +131,11 @@ fn bounds(reply: scenarios.Reply, list: Str = "rolls") -> List<Text> {
   })
 }
 
+fn bad_field(reply: scenarios.Reply) -> Text {
+  expect reply.status() == 400
+  reply.text_at("field")
+}
+
 fn held_rolls(defect: scenarios.Reply) -> List<Text> {
   roll_ids(clerk().get("/rolls?held_by={defect.text_at("id")}"), "items")
 }
@@ -181,7 +186,52 @@ test "a cut that's listed from the end and the back keeps its order, even after 
   })
 }
 
-fn bad_field(reply: scenarios.Reply) -> Text {
-  expect reply.status() == 400
-  reply.text_at("field")
+test "a roll's cut needs both directions, and a reel's may leave either out" {
+  with_server(() => {
+    _ = add_reel("R-1")
+    whole = [section(1000, [roll(100)])]
+    id = roll_ids(cut("/reels/R-1", whole))[0]
+    _ = add_reel("R-2")
+    for (field, other, wrong) in [
+      ("sections_from", `"strips_from":"front"`, "back"),
+      ("strips_from", `"sections_from":"start"`, "end"),
+    ] {
+      rest = "{other},\"sections\":{json.encode(whole)}"
+      expect bad_field(planner().post("/rolls/{id}/cut", "\{{rest}}")) == field
+      for value in [
+        "\"{wrong}\"",
+        `""`,
+        `"End"`,
+        `"Back"`,
+        "null",
+        "0",
+        "true",
+        "[]",
+        `{"end":[]}`,
+        `{"back":null}`,
+        `{"end":null}`,
+        `{"back":[]}`,
+      ] {
+        for source in ["/rolls/{id}", "/reels/R-2"] {
+          expect bad_field(planner().post("{source}/cut", "\{\"{field}\":{value},{rest}}")) == field
+        }
+      }
+    }
+
+    expect roll_ids(clerk().get("/rolls?status=in_stock"), "items") == [id]
+
+    layout = [section(400, [roll(30), trim(70)]), section(600, [trim(100)])]
+    expect bounds(cut_from("/reels/R-2", "end", none, layout)) == ["0-30 600-1000"]
+    _ = add_reel("R-3")
+    expect bounds(cut_from("/reels/R-3", none, "back", layout)) == ["70-100 0-400"]
+  })
+}
+
+test "a mismatch counts sections in the order that they were entered" {
+  with_server(() => {
+    _ = add_reel("R-1")
+    layout = [section(400, [roll(99)]), section(300, [roll(100)]), section(300, [roll(98)])]
+    expect cut_from("/reels/R-1", "end", "back", layout).text_at("message")
+      == "The strips of sections[0] add up to 99 mm, but the width is 100 mm."
+  })
 }

@@ -46,7 +46,12 @@ pub fn cut(source: Str, sections: List<Section>) -> Reply {
 }
 
 // A direction that's none is left out of the request.
-pub fn cut_from(source: Str, sections_from: Str?, strips_from: Str?, sections: List<Section>) -> Reply {
+pub fn cut_from(
+  source: Str,
+  sections_from: Str?,
+  strips_from: Str?,
+  sections: List<Section>,
+) -> Reply {
   var body = json.object().put("sections", sections)
   if sections_from is some(end) { body = body.put("sections_from", end) }
   if strips_from is some(edge) { body = body.put("strips_from", edge) }

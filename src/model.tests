@@ -1,8 +1,8 @@
-// Runs generated work on both the server and a plain model of the spec. The model has no positions
-// to compare: a roll is a grid of named squares of paper, and a cut slices the grid.
+// Runs generated work on both the server and a plain model of the spec. The model works out no
+// positions: a roll is a grid of named squares of paper, and a cut turns the grid and slices it.
 import json
 import server/scenarios { kill, start }
-import ./mill { add_reel, clear, clerk, cut, flag, roll_ids, section, ship, with_server }
+import ./mill { add_reel, clear, clerk, cut_from, flag, roll_ids, section, ship, with_server }
 import ./slitting
 
 const side = 6
@@ -12,8 +12,8 @@ type Small = Int where 0 <= it < side
 type ReelIndex = Int where 0 <= it < 2
 
 // Where to cut a line of squares, as a bit for each gap. It's the same for the strips that are
-// trim.
-data Knives { along: u8, across: u8, trim: u8 }
+// trim. The paper may go under the knives end first, or back edge first.
+data Knives { along: u8, across: u8, trim: u8, from_end: Bool = false, from_back: Bool = false }
 
 type Step =
   | cut(pick: u8, knives: Knives)
@@ -58,6 +58,21 @@ fn runs(size: Int, gaps: u8) -> List<(Int, Int)> {
   found
 }
 
+// The grid as these knives meet it. Turning it again puts it back.
+fn Knives.turn(self, rows: List<List<Text>>) -> List<List<Text>> {
+  ordered = if @from_end { rows.reversed() } else { copy rows }
+  ordered.map(row => if @from_back { row.reversed() } else { copy row })
+}
+
+// The squares within the bounds that the server gives a roll or a piece of trim.
+fn squares_at(reel: Str, reply: scenarios.Reply, piece: Str) -> List<List<Text>> {
+  (left, right) = (reply.int_at("{piece}.across_mm.from"), reply.int_at("{piece}.across_mm.to"))
+  (top, bottom) = (reply.int_at("{piece}.along_mm.from"), reply.int_at("{piece}.along_mm.to"))
+  List.filled_by(bottom - top, along => {
+    List.filled_by(right - left, across => square(reel, left + across, top + along))
+  })
+}
+
 fn Model.held_by(self, sheet: Sheet) -> List<Text> {
   holding = @flaws.filter(flaw => flaw.is_open and sheet.rows.any(row => row.has(flaw.square)))
   holding.map(flaw => flaw.id)
@@ -69,27 +84,36 @@ fn Model.can_ship(self, sheet: Sheet) -> Bool {
 
 fn Model.cut(edit self, index: Int, knives: Knives) {
   sheet = copy @sheets[index]
-  var sections = List<slitting.Section>(), grids = List<List<List<Text>>>()
-  for (top, bottom) in runs(sheet.rows.size, knives.along) {
+  rows = knives.turn(sheet.rows)
+  var sections = List<slitting.Section>()
+  var grids = List<List<List<Text>>>(), scraps = List<List<List<Text>>>()
+  for (top, bottom) in runs(rows.size, knives.along) {
     var strips = List<slitting.Strip>()
-    for (left, right) in runs(sheet.rows[0].size, knives.across >> top) {
+    for (left, right) in runs(rows[0].size, knives.across >> top) {
+      grid = knives.turn(rows[top..bottom].map(row => copy row[left..right]))
       if has_bit(knives.trim, top + left) {
         strips.push(mill.trim(right - left))
+        scraps.push(grid)
       } else {
         strips.push(mill.roll(right - left))
-        grids.push(sheet.rows[top..bottom].map(row => copy row[left..right]))
+        grids.push(grid)
       }
     }
 
     sections.push(section(bottom - top, strips))
   }
 
-  reply = cut(sheet.path, sections)
+  sections_from = if knives.from_end { "end" } else { "start" }
+  strips_from = if knives.from_back { "back" } else { "front" }
+  reply = cut_from(sheet.path, sections_from, strips_from, sections)
   expect reply.status() == if sheet.status == "in_stock" { 201 } else { 409 }
   if reply.status() != 201 { return }
 
   ids = roll_ids(reply)
-  expect ids.size == grids.size
+  expect ids.size == grids.size and reply.int_at("trim.size") == scraps.size
+  for at, grid in grids { expect squares_at(sheet.reel, reply, "rolls.{at}") == grid }
+  for at, scrap in scraps { expect squares_at(sheet.reel, reply, "trim.{at}") == scrap }
+
   @sheets[index].status = "cut"
   for at, id in ids {
     @sheets.push(Sheet { path: "/rolls/{id}", reel: sheet.reel, is_roll: true, rows: grids[at] })
