@@ -31,9 +31,24 @@ Everything is in whole millimeters. A position is measured on the parent reel, `
 
 A cut divides a reel or a roll into **sections** along its length, and each section into **strips** across its width. The sections have to add up to the length, and each section's strips to the width. Record waste as trim, and paper that's left for later as a roll, which can be cut again.
 
-**List sections from the parent reel's start, and strips from its front edge,** even if the roll unwinds from its other end. The register can't tell that a layout is back to front, and would hold the wrong roll.
+A cut says which way it's listed, in two fields beside `sections`. Both speak of the parent reel, in every generation.
 
-A piece includes its `from` and not its `to`. So **a defect right on a cut belongs to the piece that starts there**, and positions across a 2,500 mm reel go from 0 to 2,499.
+| Field | Value | Meaning |
+|-|-|-|
+| `sections_from` | `"start"` or `"end"` | The first section lies nearest that end of the reel, and the others follow |
+| `strips_from` | `"front"` or `"back"` | Each section's first strip lies nearest that edge of the reel, and the others follow |
+
+A roll's cut has to give both. A reel's cut may leave either out, which means `"start"` or `"front"`. The rolls and trim come back in the order that they were entered, and `widths_mismatch` counts sections in that order, from 0.
+
+A rewinder takes off a roll's outer end first, which on a roll from the winder is the reel's end. This cuts the held roll from above, whose id is in `ROLL`, in the rewinder's order. The first 4 km lie from 4,000,000 to 8,000,000 along and are free, and the rest has the hole:
+
+    as $PAT /rolls/$ROLL/cut -d '{"sections_from": "end", "strips_from": "front", "sections": [
+      {"length_mm": 4000000, "strips": [{"kind": "roll", "width_mm": 1200, "customer": "Acme"}]},
+      {"length_mm": 4000000, "strips": [{"kind": "roll", "width_mm": 1200}]}]}'
+
+**The register can't detect a wrongly stated direction.** The layout adds up either way, so it would hold the wrong roll and let the bad one ship, and a cut is final. Each rewinding turns a roll end for end again, so check the direction before you send it.
+
+A piece includes its `from` and not its `to`, however it was listed. So **a defect right on a cut belongs to the piece that starts there**, and positions across a 2,500 mm reel go from 0 to 2,499.
 
 ## Routes
 | Route | Who | What it does |
@@ -79,12 +94,12 @@ A refusal has a code in `error`, and a `message`:
 | Step | It's accepted exactly when | It then saves |
 |-|-|-|
 | Registering | The id is new | An uncut reel of that width and length |
-| Cutting | The reel is uncut or the roll is in stock, and the lengths and widths add up exactly | Just the layout's rolls and trim, each where the layout lists it, with its size, kind and customer, and changes no defect or other roll |
+| Cutting | The reel is uncut or the roll is in stock, and the lengths and widths add up exactly | Just the layout's rolls and trim, each where the layout lists it, counting from the end and the edge that it states, with its size, kind and customer, and changes no defect or other roll |
 | Flagging | The position is on the reel, which has fewer than 10,000 open defects | An open defect at that position, and changes no other |
 | Clearing | The defect is open | That it's cleared, so that it holds nothing, and changes no other |
 | Shipping | The roll is in stock, and nothing holds it | That it has shipped, and changes no other roll |
 
-Each of those routes gives its step the id and the measurements that it read from the request.
+Each of those routes gives its step the id, the measurements and the directions that it read from the request.
 
 **Proved of holds and lists:**
 - A roll's `held_by` has exactly the open defects of its reel that lie within its recorded bounds, whatever its generation and whenever it was cut. `is_held` and `can_ship` agree with that.
@@ -93,10 +108,10 @@ Each of those routes gives its step the id and the measurements that it read fro
 **Where the proofs stop:**
 - They take the store's tables and the HTTP library on trust, and say nothing of a request that panics or runs out of time, memory or disk.
 - The first two rules are proved to hold in a new register, and to be kept by every change. Nothing reads through a data folder to confirm them, as after it's been edited by hand.
-- They're about what a step accepts and saves. Reading the request, the limits on its fields, committing the change and the rest of the reply are only tested.
+- They're about what a step accepts and saves. Reading the request, the limits and defaults of its fields, committing the change and the rest of the reply are only tested.
 
 **Checked at every change,** which isn't saved if it fails:
 - The change is made by someone whose job it is. This isn't proved.
 - As a second defense, that each new cut adds up, and the three rules above on shipping, new defects and rewriting. The check on cuts is proved to pass exactly the pieces that fill their source. It looks at everything that the change cut or added a roll to, given the list of changed rows, which is itself checked on every call.
 
-**Only tested:** which token is whose, the order of lists and their pages, refusing unknown parameters, staff acting at once, flagging when memory is full, and surviving crashes and disk faults. src/model.tests compares the server with a model that cuts up grids of paper squares, under generated work and searches, and under every combination of filters, page by page. test/largest.stet runs the largest input through the built server, and test/full.stet fills its memory.
+**Only tested:** which token is whose, the order of lists and their pages, refusing unknown parameters, staff acting at once, flagging when memory is full, and surviving crashes and disk faults. src/model.tests compares the server with a model that cuts up grids of paper squares from either end and edge, under generated work and searches, and under every combination of filters, page by page. test/largest.stet runs the largest input through the built server, and test/full.stet fills its memory.

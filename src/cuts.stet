@@ -7,7 +7,7 @@ import ./access { Planner }
 import ./holds { Holds }
 import ./paper { Span }
 import ./rolls { RollView }
-import ./slitting { Section }
+import ./slitting { Layout, Section, SectionsFrom, StripsFrom }
 import ./state { database, Cut, Source, Stamp, State }
 
 pub fn add_routes(edit router: http.Router<Text>) {
@@ -27,7 +27,14 @@ type Sections = List<Section>
   where it.size <= max_pieces and it.sum(section => section.strips.size) <= max_pieces,
     "can make at most 2,000 pieces"
 
-data Layout is Json { sections: Sections }
+data ReelCut is Json {
+  sections: Sections,
+  sections_from: SectionsFrom = :start,
+  strips_from: StripsFrom = :front,
+}
+
+// Rewinding can turn a roll round, so its cut has to say which way it's listed.
+data RollCut is Json { sections: Sections, sections_from: SectionsFrom, strips_from: StripsFrom }
 
 data TrimView { across_mm: Span, along_mm: Span }
 data CutView { rolls: List<RollView>, trim: List<TrimView>, recorded: Stamp }
@@ -55,24 +62,42 @@ fn view_roll_cut(state: State, id: Str) -> CutView {
   view(state, Source { reel: roll.source.reel, roll: id }, cut)
 }
 
-fn cut_reel(planner: Planner, request: Request, id: Str, layout: Layout) -> Response {
-  claim before State.cut_reel(_, _, source, sections) {
-    source == id and sections == layout.sections
+fn cut_reel(planner: Planner, request: Request, id: Str, new: ReelCut) -> Response {
+  claim before State.cut_reel(_, _, source, given) {
+    source == id
+      and given.sections == new.sections
+      and given.sections_from == new.sections_from
+      and given.strips_from == new.strips_from
+  }
+
+  layout = Layout {
+    sections: new.sections,
+    sections_from: new.sections_from,
+    strips_from: new.strips_from,
   }
 
   database.write(request, planner.caller, (state, tx) => {
-    state.cut_reel(edit tx, id, layout.sections)
+    state.cut_reel(edit tx, id, layout)
     Created(view_reel_cut(state, id)).respond()
   })
 }
 
-fn cut_roll(planner: Planner, request: Request, id: Str, layout: Layout) -> Response {
-  claim before State.cut_roll(_, _, source, sections) {
-    source == id and sections == layout.sections
+fn cut_roll(planner: Planner, request: Request, id: Str, new: RollCut) -> Response {
+  claim before State.cut_roll(_, _, source, given) {
+    source == id
+      and given.sections == new.sections
+      and given.sections_from == new.sections_from
+      and given.strips_from == new.strips_from
+  }
+
+  layout = Layout {
+    sections: new.sections,
+    sections_from: new.sections_from,
+    strips_from: new.strips_from,
   }
 
   database.write(request, planner.caller, (state, tx) => {
-    state.cut_roll(edit tx, id, layout.sections)
+    state.cut_roll(edit tx, id, layout)
     Created(view_roll_cut(state, id)).respond()
   })
 }

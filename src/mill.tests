@@ -38,24 +38,30 @@ pub fn roll(width_mm: Int) -> Strip { Strip { kind: :roll, width_mm } }
 pub fn trim(width_mm: Int) -> Strip { Strip { kind: :trim, width_mm } }
 pub fn section(length_mm: Int, strips: List<Strip>) -> Section { Section { length_mm, strips } }
 
-pub fn layout_json(sections: List<Section>) -> Text { "\{\"sections\":{json.encode(sections)}}" }
+// A direction that's none is left out.
+pub fn layout_json(
+  sections: List<Section>,
+  sections_from: Str? = "start",
+  strips_from: Str? = "front",
+) -> Text {
+  var body = json.object().put("sections", sections)
+  if sections_from is some(end) { body = body.put("sections_from", end) }
+  if strips_from is some(edge) { body = body.put("strips_from", edge) }
+  body.finish()
+}
 
 // `source` is the path of a reel or a roll.
 pub fn cut(source: Str, sections: List<Section>) -> Reply {
   planner().post("{source}/cut", layout_json(sections))
 }
 
-// A direction that's none is left out of the request.
 pub fn cut_from(
   source: Str,
   sections_from: Str?,
   strips_from: Str?,
   sections: List<Section>,
 ) -> Reply {
-  var body = json.object().put("sections", sections)
-  if sections_from is some(end) { body = body.put("sections_from", end) }
-  if strips_from is some(edge) { body = body.put("strips_from", edge) }
-  planner().post("{source}/cut", body.finish())
+  planner().post("{source}/cut", layout_json(sections, sections_from, strips_from))
 }
 
 pub fn roll_ids(reply: Reply, list: Str = "rolls") -> List<Text> {

@@ -8,7 +8,7 @@ import server/store
 import ./access { Job }
 import ./holds
 import ./paper { Area, Extent, Position }
-import ./slitting { Piece, Section }
+import ./slitting { Layout, Piece }
 
 // The mill's own number for a reel. There's no lower case, so one reel can't be entered twice under
 // two spellings.
@@ -141,17 +141,17 @@ pub fn State.register_reel(edit self, tx: Tx, id: ReelId, width_mm: Extent, leng
   @reels.insert(id, Reel { width_mm, length_mm, registered: stamp(tx) })
 }
 
-pub fn State.cut_reel(edit self, edit tx: Tx, id: Str, sections: [Section]) {
+pub fn State.cut_reel(edit self, edit tx: Tx, id: Str, layout: Layout) {
   // A reel is cut if it's whole and the layout adds up, and never otherwise.
   claim succeeds
     == ((old @reels).row(id) is some(was)
       and was.cut is none
-      and slitting.adds_up(was.area(), sections))
+      and slitting.adds_up(was.area(), layout.sections))
 
   claim if succeeds {
     @saved_cut(Source { reel: id }) is some((area, cut))
       and area == (old self).reel(id).area()
-      and @has_gained(old self, Source { reel: id }, cut.trim, slitting.divide(area, sections))
+      and @has_gained(old self, Source { reel: id }, cut.trim, slitting.divide(area, layout))
   }
 
   // Nothing else changes, so a cut can't release a hold or use up another roll.
@@ -162,23 +162,23 @@ pub fn State.cut_reel(edit self, edit tx: Tx, id: Str, sections: [Section]) {
   var reel = @reel(id)
   if reel.cut is not none { fail already_cut() }
 
-  reel.cut = @add_pieces(edit tx, Source { reel: id }, reel.area(), sections)
+  reel.cut = @add_pieces(edit tx, Source { reel: id }, reel.area(), layout)
   @reels.put(id, reel)
   proof cutting_adds_up(old self, self, Source { reel: id })
 }
 
-pub fn State.cut_roll(edit self, edit tx: Tx, id: Str, sections: [Section]) {
+pub fn State.cut_roll(edit self, edit tx: Tx, id: Str, layout: Layout) {
   // A roll is cut if it's in stock and the layout adds up, and never otherwise. It may be held.
   claim succeeds
     == ((old @rolls).row(id) is some(was)
       and was.fate is :in_stock
-      and slitting.adds_up(was.area, sections))
+      and slitting.adds_up(was.area, layout.sections))
 
   claim if succeeds {
     was = (old self).roll(id)
     source = Source { reel: was.source.reel, roll: id }
     @saved_cut(source) is some((_, cut))
-      and @has_gained(old self, source, cut.trim, slitting.divide(was.area, sections))
+      and @has_gained(old self, source, cut.trim, slitting.divide(was.area, layout))
   }
 
   // Nothing else changes.
@@ -189,7 +189,7 @@ pub fn State.cut_roll(edit self, edit tx: Tx, id: Str, sections: [Section]) {
   var roll = @roll(id)
   roll.check_in_stock()
   source = Source { reel: roll.source.reel, roll: id }
-  roll.fate = :cut(@add_pieces(edit tx, source, roll.area, sections))
+  roll.fate = :cut(@add_pieces(edit tx, source, roll.area, layout))
   @rolls.put(id, roll)
   prove every other: Source {
     other == source or @saved_cut(other) == (old self).saved_cut(other)
@@ -238,23 +238,17 @@ spec fn Roll.is_made_of(self, piece: Piece, source: Source) -> Bool {
 }
 
 // Adds the rolls of a layout, and returns the cut for the caller to save with its source.
-fn State.add_pieces(
-  edit self,
-  edit tx: Tx,
-  source: Source,
-  area: Area,
-  sections: [Section],
-) -> Cut {
-  claim succeeds == slitting.adds_up(area, sections)
+fn State.add_pieces(edit self, edit tx: Tx, source: Source, area: Area, layout: Layout) -> Cut {
+  claim succeeds == slitting.adds_up(area, layout.sections)
   claim if succeeds {
-    @has_gained(old self, source, result.trim, slitting.divide(area, sections))
+    @has_gained(old self, source, result.trim, slitting.divide(area, layout))
   }
 
   claim every id: Text { @keeps_roll(old self, id) }
   claim if succeeds { @has_divided(old self, source, area, result.trim) }
   claim if succeeds { @has_used(old self, source.reel, area, result.trim) }
 
-  pieces = slitting.divide(area, sections) catch mismatch { fail mismatch.error() }
+  pieces = slitting.divide(area, layout) catch mismatch { fail mismatch.error() }
   var trim = List<Area>()
   for index, piece in pieces {
     invariant @has_gained(old self, source, trim, pieces[..index])

@@ -14,7 +14,13 @@ const roll_width = side / roll_count
 
 data Strip { kind: Text = "roll", width_mm: Int, customer: Text }
 data Section { length_mm: Int, strips: List<Strip> }
-data Layout is Json { sections: List<Section> }
+
+data Layout is Json {
+  sections: List<Section>,
+  sections_from: Text = "start",
+  strips_from: Text = "front",
+}
+
 data Reel is Json { id: Text, width_mm: Int, length_mm: Int }
 data NewDefect is Json { across_mm: Int, along_mm: Int, description: Text }
 data Row is Json { id: Text }
@@ -81,9 +87,14 @@ fn main() {
   ensure(rolls.sum(roll => roll.held_by.size) == defect_count, "each defect holds one roll")
 
   short = Section { length_mm: side / roll_count, strips: strips(1, roll_width) }
-  again = Layout { sections: List.filled(roll_count, short) }
+  again = Layout {
+    sections: List.filled(roll_count, short),
+    sections_from: "end",
+    strips_from: "back",
+  }
+
   children = planner.post_json<Cut>("/rolls/{rolls[0].id}/cut", at_length(again)).rolls
-  ensure(children[roll_count - 1].held_by == rolls[0].held_by, "the last child has the holds")
+  ensure(children[0].held_by == rolls[0].held_by, "the child at the reel's end has the holds")
 
   free = rolls[roll_count - 1].id
   listed = clerk.get_json<Page>("/rolls?can_ship=true&limit=200").items
