@@ -1,6 +1,9 @@
 // Tests of edits to the staff file while the server runs.
-import server/scenarios { anonymous, checkpoint, remove_file, wait, write_file }
-import ./mill { add_reel, flag, signed_in, with_server }
+import tasks
+import server/scenarios {
+  anonymous, checkpoint, reload_config, remove_file, set_disk_fault, wait, write_file,
+}
+import ./mill { add_reel, flag, inspector, signed_in, with_server }
 
 with scenarios
 
@@ -39,5 +42,102 @@ test "no token works while the staff file is empty, missing or only a comment" {
       wait(5s)
       expect statuses(["pat"]) == [200, 200]
     }
+  })
+}
+
+// The names are the same length, so an edit can leave the file's size as it was.
+const people = ["pat", "ida", "ian"]
+
+table Mistake | line: Str {
+  no_token    | "noor 2"
+  no_name     | "2 token-that-belongs-to-noor"
+  swapped     | "noor token-that-belongs-to-noor 2"
+  extra_word  | "noor 2 token-that-belongs-to-noor new"
+  bad_hash    | "noor 2 sha256:token-that-belongs-to-noor"
+}
+
+type Fault = line(Mistake) | not_text | emptied | deleted
+
+// Who is listed in the file, what else is wrong with it, and how long after the last edit it comes.
+data Edit { is_listed: [Bool; 3], fault: Fault?, pause_ms: u8, sends_sighup: Bool }
+type Edits = List<Edit> where it.size <= 6
+
+fn Edit.apply(self) {
+  var file = copy "# staff\n".bytes
+  for index, name in people {
+    if @is_listed[index] { file.extend("{name} 2 token-that-belongs-to-{name}\n") }
+  }
+
+  match @fault {
+    none => {}
+    some(:line(mistake)) => file.extend("{mistake.line}\n")
+    some(:not_text) => file.push(0xff)
+    some(:emptied) => file.clear()
+    some(:deleted) => {
+      write_file("staff.txt", file)
+      return remove_file("staff.txt")
+    }
+  }
+
+  if @sends_sighup { reload_config([("staff.txt", file)]) } else { write_file("staff.txt", file) }
+}
+
+test "five seconds after any edit, just the tokens of a valid file work" (edits: Edits) {
+  with_server(() => {
+    began = checkpoint()
+    var was_working = true
+    for change in edits {
+      wait(4ms * Int(change.pause_ms))
+      since = checkpoint()
+      change.apply()
+      wait(5s)
+
+      is_working = change.fault is none and change.is_listed.has(true)
+      expect statuses(people)
+        == change.is_listed.map(is_listed => if is_working and is_listed { 200 } else { 401 })
+          + [if is_working { 200 } else { 503 }]
+      if was_working and not is_working { expect since.was_logged("nobody can sign in") }
+      was_working = is_working
+    }
+
+    expect not began.was_logged("token-that-belongs-to")
+  })
+}
+
+test "a request that began before its token was removed can't write five seconds after" {
+  with_server(() => {
+    _ = add_reel("R-1")
+    defect = flag("R-1", 0, 0).text_at("id")
+    slow = inspector().with_slow_body(5100ms)
+    replies = tasks.map_index(3, index => match index {
+      0 => slow.post("/defects/{defect}/clear", "\{}").status()
+      1 => slow.post("/reels/R-1/defects", `{"across_mm":1,"along_mm":1}`).status()
+      else => {
+        wait(100ms)
+        write_file("staff.txt", pat)
+        0
+      }
+    })
+
+    // The library signs a slow request in again, and drops it with 503 if that fails.
+    expect replies[..2] == [503, 503]
+    defects = signed_in("pat").get("/reels/R-1/defects")
+    expect defects.int_at("items.size") == 1 and defects.json_at("items.0.cleared") == "null"
+  })
+}
+
+test "no token is taken on trust while the staff file's disk has hung" {
+  with_server(() => {
+    set_disk_fault(:stalled("staff.txt"))
+    write_file("staff.txt", pat)
+    wait(5s)
+
+    // A request may hang with the disk. There are several, so that they reach every core.
+    ends = tasks.map_index(8, _ => inspector().with_timeout(2s).get("/reels").end)
+    expect not ends.any(end => end is :status(200))
+
+    set_disk_fault(:ok)
+    wait(5s)
+    expect statuses(["pat", "ida"]) == [200, 401, 200]
   })
 }
