@@ -4,7 +4,6 @@
 - **Can a record be corrected?** The spec has no undo, so a reel, a cut and a shipment are final. A defect that was flagged in the wrong place is cleared and flagged again.
 - **Does "only they can clear them" mean the inspector who flagged it?** We take it to mean any inspector, so that a hold doesn't wait for one person's shift.
 - **What if a defect is found in a roll that has already shipped?** It's accepted. The roll stays shipped and shows as held, so that someone can tell the customer.
-- **Should a mistake in the staff file lock everyone out?** We keep the old tokens, so that a typo doesn't stop the mill. But if the same edit removed someone, their token goes on working, and only the log says so.
 - **Is a defect always one point?** The spec speaks of its position. A streak that's flagged once in each roll doesn't follow a later cut: only the piece with that point is held, and the rest of the streak can ship. A defect could have a length and a width.
 
 ## Rules that must always hold
@@ -15,6 +14,7 @@
 5. Only planners record reels and cuts, only inspectors flag and clear defects, and only shipping clerks ship. Without a token, nobody sees or changes the register.
 6. What the register has confirmed is never lost or rewritten, even by a crash.
 7. A defect is open when it's flagged, and lies on a reel that's in the register.
+8. Five seconds after a token leaves the staff file, it doesn't work, whatever else is wrong with the file.
 
 ## Other rules
 - A held roll may be cut again, to save the good paper around its defect.
@@ -23,7 +23,7 @@
 - A roll that was cut again still shows the defects within its bounds, even those that went to trim.
 - A whole reel can't ship. Record it as one roll first.
 - A token has one role. A role other than 1, 2 or 3 can only read.
-- Changes to the staff file take effect within a few seconds. A file that's invalid or lists nobody is ignored, and the tokens from before still work. To remove everyone, leave only a comment in it and send SIGHUP.
+- A request whose token is removed while its body is still arriving is dropped with 503, and saves nothing. Sent again, it gets 401.
 - A width or a length is at most 1,000 km, and a cut makes at most 2,000 pieces, counting trim. A reel has at most 10,000 open defects.
 - When memory is nearly full, reels and cuts are refused with 507, but defects can still be flagged for as long as rolls can ship. Only a flag with a long description (some hundreds of bytes) may be refused sooner, so send it again with a short one.
 - A customer has at most 100 characters, and a defect's description 1,000.

@@ -26,6 +26,18 @@ This slits a reel into two rolls, flags a hole in the first, and lists the one t
     as $IDA /reels/R-1042/defects -d '{"across_mm": 700, "along_mm": 3500000, "description": "hole"}'
     as $CLEO '/rolls?can_ship=true'
 
+## Editing the staff file
+An edit takes effect within five seconds, with no signal or restart. **While the file is invalid, missing or empty, or lists nobody, every token gets 401** and `/healthz` gets 503. The log says why, on a line that has `staff file:`, and never shows a token. It all works again within five seconds of the file being right. The server doesn't start on a file that's invalid, missing or empty.
+
+So that a half-written file is never read, edit a copy in the same folder, and rename it over the original. Then check the server, and mend the file if that says 503:
+
+    cp -p staff.txt staff.txt.new
+    $EDITOR staff.txt.new
+    mv staff.txt.new staff.txt
+    sleep 5; curl -i 127.0.0.1:8080/healthz
+
+Each line needs all three of its parts, and no two may share a token. A line that starts with `#` is a comment. Keep it an ordinary file, and not a pipe, on a local disk, since requests wait if reading it hangs.
+
 ## Measurements
 Everything is in whole millimeters. A position is measured on the parent reel, `across` from its front edge and `along` from its start, even for a roll that was cut from another.
 
@@ -62,7 +74,7 @@ A piece includes its `from` and not its `to`, however it was listed. So **a defe
 | `GET /reels`, `GET /reels/:id/defects` | All staff | Lists reels, or a reel's defects |
 | `GET /reels/:id`, `GET /rolls/:id`, `GET /defects/:id` | All staff | Shows one |
 | `GET /reels/:id/cut`, `GET /rolls/:id/cut` | All staff | Shows how it was cut |
-| `GET /healthz` | Anyone | Says whether the server is up |
+| `GET /healthz` | Anyone | Says whether the server is up, and staff can sign in |
 
 A roll's `status` is `in_stock`, `cut` or `shipped`. Its `held_by` lists the open defects in it, and `can_ship` is true if it's in stock and there are none.
 
@@ -114,4 +126,4 @@ Each of those routes gives its step the id, the measurements and the directions 
 - The change is made by someone whose job it is. This isn't proved.
 - As a second defense, that each new cut adds up, and the three rules above on shipping, new defects and rewriting. The check on cuts is proved to pass exactly the pieces that fill their source. It looks at everything that the change cut or added a roll to, given the list of changed rows, which is itself checked on every call.
 
-**Only tested:** which token is whose, the order of lists and their pages, refusing unknown parameters, staff acting at once, flagging when memory is full, and surviving crashes and disk faults. src/model.tests compares the server with a model that cuts up grids of paper squares from either end and edge, under generated work and searches, and under every combination of filters, page by page. test/largest.stet runs the largest input through the built server, and test/full.stet fills its memory.
+**Only tested:** which token is whose, following edits to the staff file, the order of lists and their pages, refusing unknown parameters, staff acting at once, flagging when memory is full, and surviving crashes and disk faults. src/model.tests compares the server with a model that cuts up grids of paper squares from either end and edge, under generated work and searches, and under every combination of filters, page by page. test/largest.stet runs the largest input through the built server, and test/full.stet fills its memory.

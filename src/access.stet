@@ -1,9 +1,9 @@
 // Who is asking, and what their job lets them do. Anyone who is signed in may read everything.
 import error
 import server/auth
-import server/config
 import server/http { SignedIn }
 import server/verbs { NoDatabase }
+import ./staff
 
 // `role` is the number that stands for the job in the staff file. It isn't a rank.
 pub table Job | role: Int {
@@ -12,8 +12,8 @@ pub table Job | role: Int {
   clerk       | 3
 }
 
-pub fn sign_in(request: http.SignInRequest) -> auth.SignIn<Text> {
-  auth.by_token(request.bearer(), config.LiveTokens.tokens().value)
+pub fn sign_in(request: http.SignInRequest, staff_file: Path) -> auth.SignIn<Text> {
+  auth.by_token(request.bearer(), staff.tokens(staff_file).value)
 }
 
 fn permit(caller: SignedIn<Text>, job: Job) {

@@ -13,6 +13,7 @@ import ./defects
 import ./reels
 import ./roll_search
 import ./rolls
+import ./staff
 import ./state { database }
 
 fn add_routes(edit router: http.Router<Text>, staff_file: Path) {
@@ -21,8 +22,8 @@ fn add_routes(edit router: http.Router<Text>, staff_file: Path) {
   rolls.add_routes(edit router)
   roll_search.add_routes(edit router)
   defects.add_routes(edit router)
-  router.health("/healthz", () => true)
-  router.background(() => config.reload_tokens(staff_file, 1s))
+  router.health("/healthz", () => not staff.tokens(staff_file).names().is_empty())
+  router.background(() => staff.watch(staff_file))
 }
 
 fn main() {
@@ -39,14 +40,14 @@ fn main() {
 
   // Check the settings first, since opening the data may upgrade it, and that can't be undone.
   http_config.validate(host)
-  var tokens = config.LiveTokensState.new(config.tokens_from_file(staff_file))
-  with config.LiveTokens = edit tokens, saved_state.Store = database.open() {
+  _ = config.tokens_from_file(staff_file)  // It refuses to start on an invalid file.
+  with staff.Latest = staff.LatestReading(), saved_state.Store = database.open() {
     cores.each(config.core_count(port), _ => {
       http.serve(
         host,
         port,
         http_config,
-        access.sign_in,
+        request => access.sign_in(request, staff_file),
         http.coded_errors,
         router => add_routes(edit router, staff_file),
         store: database.upkeep(),

@@ -1,7 +1,8 @@
 // Tests of edits to the staff file while the server runs.
 import tasks
 import server/scenarios {
-  anonymous, checkpoint, reload_config, remove_file, set_disk_fault, wait, write_file,
+  anonymous, checkpoint, kill, reload_config, remove_file, run_command, set_disk_fault, wait,
+  write_file,
 }
 import ./mill { add_reel, flag, inspector, signed_in, with_server }
 
@@ -139,5 +140,23 @@ test "no token is taken on trust while the staff file's disk has hung" {
     set_disk_fault(:ok)
     wait(5s)
     expect statuses(["pat", "ida"]) == [200, 401, 200]
+  })
+}
+
+test "a mistake or a warning is logged once, and not at every reading" {
+  with_server(() => {
+    (file, logged) = each(("noor 2\n", "line 1"), ("noor 2 short\n", "can be guessed"))
+    since = checkpoint()
+    write_file("staff.txt", file)
+    wait(1m)
+    expect since.log_lines().count(line => line.contains(logged)) == 1
+  })
+}
+
+test "the server doesn't start on an invalid staff file" {
+  with_server(() => {
+    kill()
+    write_file("staff.txt", each("{pat}noor 2\n", ""))
+    expect run_command("").exit_code == 2
   })
 }

@@ -1,0 +1,81 @@
+// Follows the staff file while the server runs. The library's `reload_tokens` keeps the old tokens
+// when the file is bad, so one that the same edit removed would go on working. Here none does.
+import io
+import system
+import tasks
+import server/config { Tokens }
+
+const read_every = 500ms
+
+// The library trusts a request's sign-in for about 3 s more, and the two have to stay under 5 s.
+const max_age = 1s
+
+// What the file held at some time after `began`.
+data Reading { tokens: Frozen<Tokens>, began: MonotonicTime }
+
+pub type LatestReading { reading: Reading? = none }
+
+pub fn LatestReading.new() -> LatestReading { LatestReading {} }
+
+fn LatestReading.get(self) -> Reading? uses nothing { @reading }
+fn LatestReading.set(edit self, take reading: Reading) { @reading = reading }
+
+pub locked port Latest = LatestReading { get, set }
+
+// The tokens that work now. If `watch` hasn't begun or is late, this reads the file itself.
+pub fn tokens(file: Path) -> Frozen<Tokens> {
+  if Latest.get() is some(reading) and Clock.monotonic() - reading.began <= max_age {
+    return reading.tokens
+  }
+
+  Frozen.of(read_tokens(file) catch _ { config.empty_tokens() })
+}
+
+fn read_tokens(file: Path) -> Tokens {
+  // Reading a pipe could wait forever.
+  if io.stat(file) is some(stat) and stat.kind is not :file {
+    fail config.invalid("STAFF_FILE", "it isn't an ordinary file")
+  }
+
+  found = config.tokens_from_file(file)
+  if found.names().is_empty() { fail config.invalid("STAFF_FILE", "it lists nobody") }
+  found
+}
+
+// Reads the whole file each time, since an edit needn't change its size or its date.
+pub fn watch(file: Path) {
+  var logged = List<LogLine>(), sighups = 0
+  while not tasks.is_canceled() {
+    var report = Report {}
+    with Log = edit report { refresh(file) }
+    if report.lines != logged {
+      for line in report.lines { Log.line(line) }
+      logged = report.lines
+    }
+
+    // SIGHUP only brings the next reading forward.
+    if tasks.limit_waits(read_every, () => Reload.wait(sighups)) is :again(total) {
+      sighups = total
+    }
+  }
+}
+
+fn refresh(file: Path) {
+  began = Clock.monotonic()
+  found = read_tokens(file) catch e {
+    Log.line("staff file: nobody can sign in until it's mended: {e}")
+    return Latest.set(Reading { tokens: Frozen.of(config.empty_tokens()), began })
+  }
+
+  Log.line("staff file: {found.names().size} can sign in")
+  Latest.set(Reading { tokens: Frozen.of(found), began })
+}
+
+// Collects what one reading logs, including the library's warnings, so that it's only logged once.
+type Report { lines: List<LogLine> = [] }
+
+Report is Log {
+  fn line(edit self, line: LogLine) { @lines.push(line) }
+  fn record(edit self, record: system.LogRecord) { @lines.push(record.text()) }
+  forward is_enabled
+}
