@@ -98,12 +98,61 @@ fn flag_until_shortened(inspector: web.Client, clerk: web.Client, roll: Row) {
   panic("expected that the room for long descriptions would run out")
 }
 
+const longest_reel_id = "W".repeat(40)
+
+// A flag's size also depends on who sends it and on its key, and JSON writes the last of these
+// characters in 6 bytes.
+const inspectors = ["inspector", "inspector-with-the-longest-name"]
+const key_sizes = [0, 36, 255]
+const characters = ["x", "ж", "🧻", "\u{1}"]
+const description_sizes = [0, 30, 31, 200, 500, 1000]
+
+// Flags in each of those ways in turn, and ships after each flag, until a flag is refused.
+fn flag_until_refused(clerk: web.Client, take free_rolls: List<Row>) {
+  senders = inspectors.map(name => client(name))
+  var count = 0
+  loop {
+    for size in description_sizes {
+      for character in characters {
+        for key_size in key_sizes {
+          for inspector in senders {
+            count += 1
+            key = if key_size == 0 { none } else { some("{count}".pad_end(key_size, 'k')) }
+            sent = NewDefect { across_mm: count % roll_count, description: character.repeat(size) }
+            flagged = post(inspector, "/reels/{longest_reel_id}/defects", json.encode(sent), key)
+            has_shipped = ship_one(clerk, edit free_rolls)
+            if flagged.status != 201 {
+              ensure(not has_shipped, "shipping stops first, but flag {count} got {flagged.status}")
+              return
+            }
+
+            kept = flagged.parse_json<Defect>().description
+            ensure(
+              kept == sent.description or kept == character.repeat(min(size, 30)),
+              "all of a description is kept, or else its first 30 characters",
+            )
+          }
+        }
+      }
+    }
+  }
+}
+
+fn ship_one(clerk: web.Client, edit free_rolls: List<Row>) -> Bool {
+  roll = free_rolls.last() else panic("expected that shipping would have stopped by now")
+  status = status_of(clerk, "/rolls/{roll.id}/ship", "\{}")
+  ensure(status is 200 | 507, "a free roll ships if there's room, but it got {status}")
+  if status == 200 { _ = free_rolls.pop() }
+  status == 200
+}
+
 fn main() {
   io.save(
     "staff.txt",
     """
       pat 1 test-token-of-the-planner
       ida 2 test-token-of-the-inspector
+      {"i".repeat(255)} 2 test-token-of-the-inspector-with-the-longest-name
       cleo 3 test-token-of-the-clerk
       """,
   )
@@ -113,6 +162,8 @@ fn main() {
   strips = List.filled(roll_count, Strip { customer: "x".repeat(100) })
   layout = json.encode(Layout { sections: [Section { strips }] })
   rolls = cut_reel(planner, "FIRST", layout)
+  _ = cut_reel(planner, longest_reel_id, layout)
+  free_rolls = List.filled_by(20, index => cut_reel(planner, "FREE-{index}", layout)).join([])
   described = cut_reel(planner, "LONG", layout)[0]
   ensure(
     flag_at_length(inspector, 1, "early").description == long_description,
@@ -136,5 +187,6 @@ fn main() {
     )
   }
 
+  flag_until_refused(clerk, free_rolls)
   ensure(exec.stop(server, :term, 10s) is :exited(0), "the server stops cleanly")
 }
