@@ -15,6 +15,7 @@
 6. What the register has confirmed is never lost or rewritten, even by a crash.
 7. A defect is open when it's flagged, and lies on a reel that's in the register.
 8. Five seconds after a token leaves the staff file, it doesn't work, whatever else is wrong with the file.
+9. While rolls can ship, no flag is refused for lack of memory.
 
 ## Other rules
 - A held roll may be cut again, to save the good paper around its defect.
@@ -25,6 +26,6 @@
 - A token has one role. A role other than 1, 2 or 3 can only read.
 - A request whose token is removed while its body is still arriving is dropped with 503, and saves nothing. Sent again, it gets 401.
 - A width or a length is at most 1,000 km, and a cut makes at most 2,000 pieces, counting trim. A reel has at most 10,000 open defects.
-- When memory is nearly full, reels and cuts are refused with 507, but defects can still be flagged for as long as rolls can ship. Only a flag with a long description (some hundreds of bytes) may be refused sooner, so send it again with a short one.
+- When memory is nearly full, reels and cuts are refused first, then shipments, and flags last. If even a shortened flag doesn't fit along with its reply, as from an inspector with a very long name, it's saved without the reply, and a repeat gets 409 `already_done`.
 - A customer has at most 100 characters, and a defect's description 1,000.
 - Reels are listed by id. Rolls and defects are listed oldest first, and a cut's rolls in the order of its layout.

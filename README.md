@@ -12,7 +12,7 @@ Each line of staff.txt has a name, a role and a token. Role 1 is a planner, 2 an
 
 It listens on 127.0.0.1:8080 and saves the register in data/. To change that, set `HOST`, `PORT`, `HOSTS` (the names that it's called by), `DATA` or `STAFF_FILE`. It speaks plain HTTP, so put it behind a proxy with TLS before you open it to a network.
 
-After the first write, set `DATA_THERE=1`, or a wrong folder starts an empty register. Back that folder up, since it's the only copy. The whole register is also kept in memory, at about 130 MB for a million rolls, and takes no more reels or cuts once it has used three quarters of the machine's, or of `STET_MEMORY`.
+After the first write, set `DATA_THERE=1`, or a wrong folder starts an empty register. Back that folder up, since it's the only copy. The whole register is also kept in memory, at about 130 MB for a million rolls, and takes no more reels or cuts once it has used three quarters of the machine's, or of `STET_MEMORY`. Defects can still be flagged then, for as long as rolls can ship. If there's no room for a flag's whole description, its first 30 characters are kept, and the reply shows that.
 
 This slits a reel into two rolls, flags a hole in the first, and lists the one that's still free:
 
@@ -111,7 +111,7 @@ A refusal has a code in `error`, and a `message`:
 | Clearing | The defect is open | That it's cleared, so that it holds nothing, and changes no other |
 | Shipping | The roll is in stock, and nothing holds it | That it has shipped, and changes no other roll |
 
-Each of those routes gives its step the id, the measurements and the directions that it read from the request.
+Each of those routes gives its step the id, the measurements and the directions that it read from the request. A flag's description is shortened only after the whole one has been refused with 507.
 
 **Proved of holds and lists:**
 - A roll's `held_by` has exactly the open defects of its reel that lie within its recorded bounds, whatever its generation and whenever it was cut. `is_held` and `can_ship` agree with that.
@@ -126,4 +126,4 @@ Each of those routes gives its step the id, the measurements and the directions 
 - The change is made by someone whose job it is. This isn't proved.
 - As a second defense, that each new cut adds up, and the three rules above on shipping, new defects and rewriting. The check on cuts is proved to pass exactly the pieces that fill their source. It looks at everything that the change cut or added a roll to, given the list of changed rows, which is itself checked on every call.
 
-**Only tested:** which token is whose, following edits to the staff file, the order of lists and their pages, refusing unknown parameters, staff acting at once, flagging when memory is full, and surviving crashes and disk faults. src/model.tests compares the server with a model that cuts up grids of paper squares from either end and edge, under generated work and searches, and under every combination of filters, page by page. test/largest.stet runs the largest input through the built server, and test/full.stet fills its memory.
+**Only tested:** which token is whose, following edits to the staff file, the order of lists and their pages, refusing unknown parameters, staff acting at once, that flags are accepted for as long as rolls can ship when memory is full, and surviving crashes and disk faults. src/model.tests compares the server with a model that cuts up grids of paper squares from either end and edge, under generated work and searches, and under every combination of filters, page by page. test/largest.stet runs the largest input through the built server, and test/full.stet fills its memory.

@@ -1,4 +1,4 @@
-import server/scenarios
+import server/scenarios { set_disk_fault }
 import ./mill { add_reel, clear, clerk, flag, inspector, planner, refusal, signed_in, with_server }
 
 with scenarios
@@ -44,5 +44,21 @@ test "any inspector can clear a defect, once, and nobody else can" {
     expect refusal(clear(id)) == "409 already_cleared"
     expect clerk().get("/reels/R-1/defects").json_at("items") == "[{cleared.body}]"
     expect clear("unknown").status() == 404
+  })
+}
+
+test "a flag that even shortened can't be saved gets 507, and is kept whole once there's room" {
+  with_server(() => {
+    _ = add_reel("R-1")
+    description = "ж".repeat(1000)
+    body =
+      json.object().put("across_mm", 0).put("along_mm", 0).put("description", description).finish()
+    retrying = inspector().with_header("idempotency-key", "key")
+
+    set_disk_fault(:full)
+    expect retrying.post("/reels/R-1/defects", body).status() == 507
+    set_disk_fault(:ok)
+    expect retrying.post("/reels/R-1/defects", body).text_at("description") == description
+    expect clerk().get("/reels/R-1/defects").int_at("items.size") == 1
   })
 }
