@@ -1,10 +1,7 @@
 # Notes
 
 ## Open questions
-- **Can a record be corrected?** The spec has no undo, so a reel, a cut and a shipment are final. A defect that was flagged in the wrong place is cleared and flagged again.
-- **Does "only they can clear them" mean the inspector who flagged it?** We take it to mean any inspector, so that a hold doesn't wait for one person's shift.
-- **What if a defect is found in a roll that has already shipped?** It's accepted. The roll stays shipped and shows as held, so that someone can tell the customer.
-- **Is a defect always one point?** The spec speaks of its position. A streak that's flagged once in each roll doesn't follow a later cut: only the piece with that point is held, and the rest of the streak can ship. A defect could have a length and a width.
+- **Should a long description be shortened as soon as a cut has been refused for memory?** A cut needs more room than a flag, so some long descriptions may still fit after the first 507. We keep those whole, since there's room for them.
 
 ## Rules that must always hold
 1. Whichever way a cut is listed, its rolls and trim add up exactly to what was cut, and lie where the planner said. No paper is lost, and none is in two pieces.
@@ -18,13 +15,16 @@
 9. While rolls can ship, no flag is refused for lack of memory.
 
 ## Other rules
+- A reel, a cut and a shipment are final. A defect that was flagged in the wrong place is cleared and flagged again.
+- Any inspector may clear any defect.
+- A defect may be flagged in a roll that has shipped. The roll stays shipped and shows as held, so that someone can tell the customer.
 - A held roll may be cut again, to save the good paper around its defect.
-- A defect is one point. Flag a streak or a patch once in each roll that it touches.
+- A defect is one point. Flag a streak or a patch once in each roll that it touches. After a later cut, only the piece with that point is held.
 - A defect in trim is recorded, and holds none of the rolls beside it.
 - A roll that was cut again still shows the defects within its bounds, even those that went to trim.
 - A whole reel can't ship. Record it as one roll first.
 - A token has one role. A role other than 1, 2 or 3 can only read.
-- A request whose token is removed while its body is still arriving is dropped with 503, and saves nothing. Sent again, it gets 401.
+- A slow request whose token stops working while its body is still arriving is dropped with 503, and saves nothing. Sent again, it gets 401.
 - A width or a length is at most 1,000 km, and a cut makes at most 2,000 pieces, counting trim. A reel has at most 10,000 open defects.
 - When memory is nearly full, reels and cuts are refused first, then shipments, and flags last. If even a shortened flag doesn't fit along with its reply, as from an inspector with a very long name, it's saved without the reply, and a repeat gets 409 `already_done`.
 - A customer has at most 100 characters, and a defect's description 1,000.
