@@ -1,31 +1,31 @@
 # Notes
 
 ## Open questions
-- **Should a long description be shortened as soon as a cut has been refused for memory?** A cut needs more room than a flag, so some long descriptions may still fit after the first 507. We keep those whole, since there's room for them.
+- **Should a release get through when memory is nearly full?** The ticket doesn't say. We refuse it along with reels and cuts, so the roll stays held and the last of the room is kept for flags.
 
 ## Rules that must always hold
 1. Whichever way a cut is listed, its rolls and trim add up exactly to what was cut, and lie where the planner said. No paper is lost, and none is in two pieces.
-2. An open defect holds every roll that contains it, in every generation, whether the roll was cut before or after it was flagged. It holds no other roll.
-3. A held roll doesn't ship until all of its defects are cleared.
+2. An open defect holds exactly the rolls that share a position with it, in every generation, whether they were cut before or after it was flagged, except a roll that was released from it and the rolls cut from that one.
+3. A held roll doesn't ship.
 4. Paper is used once. Nothing is cut twice or shipped twice, shipped after it was cut, or cut after it was shipped.
-5. Only planners record reels and cuts, only inspectors flag and clear defects, and only shipping clerks ship. Without a token, nobody sees or changes the register.
-6. What the register has confirmed is never lost or rewritten, even by a crash.
-7. A defect is open when it's flagged, and lies on a reel that's in the register.
+5. Only planners record reels and cuts, only inspectors flag and clear defects and release rolls, and only shipping clerks ship. Without a token, nobody sees or changes the register.
+6. What the register has confirmed, including a release, is never lost or rewritten, even by a crash.
+7. A defect is open when it's flagged, and all of it lies on a reel that's in the register.
 8. Five seconds after a token leaves the staff file, it doesn't work, whatever else is wrong with the file.
 9. While rolls can ship, no flag is refused for lack of memory.
+10. A release frees no paper outside its roll, and lifts no other defect's hold.
 
 ## Other rules
 - A reel, a cut and a shipment are final. A defect that was flagged in the wrong place is cleared and flagged again.
-- Any inspector may clear any defect.
+- Any inspector may clear any defect, or release a roll from it.
 - A defect may be flagged in a roll that has shipped. The roll stays shipped and shows as held, so that someone can tell the customer.
 - A held roll may be cut again, to save the good paper around its defect.
-- A defect is one point. Flag a streak or a patch once in each roll that it touches. After a later cut, only the piece with that point is held.
-- A defect in trim is recorded, and holds none of the rolls beside it.
+- A defect that's wholly in trim is recorded, and holds none of the rolls beside it.
 - A roll that was cut again still shows the defects within its bounds, even those that went to trim.
 - A whole reel can't ship. Record it as one roll first.
 - A token has one role. A role other than 1, 2 or 3 can only read.
 - A slow request whose token stops working while its body is still arriving is dropped with 503, and saves nothing. Sent again, it gets 401.
-- A width or a length is at most 1,000 km, and a cut makes at most 2,000 pieces, counting trim. A reel has at most 10,000 open defects.
-- When memory is nearly full, reels and cuts are refused first, then shipments, and flags last. If even a shortened flag doesn't fit along with its reply, as from an inspector with a very long name, it's saved without the reply, and a repeat gets 409 `already_done`.
-- A customer has at most 100 characters, and a defect's description 1,000.
-- Reels are listed by id. Rolls and defects are listed oldest first, and a cut's rolls in the order of its layout.
+- A width or a length is at most 1,000 km, and a cut makes at most 2,000 pieces, counting trim. A reel has at most 10,000 open defects, whatever their size, counting those that no longer hold anything.
+- When memory is nearly full, reels, cuts and releases are refused first, then shipments, and flags last. A description is kept whole whenever it fits. If even a shortened flag doesn't fit along with its reply, as from an inspector with a very long name, it's saved without the reply, and a repeat gets 409 `already_done`.
+- A customer has at most 100 characters, a defect's description 1,000, and a release's reason 200.
+- Reels are listed by id. Rolls, defects and releases are listed oldest first, and a cut's rolls in the order of its layout.
