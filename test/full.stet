@@ -110,7 +110,7 @@ const description_sizes = [0, 30, 31, 200, 500, 1000]
 // Flags in each of those ways in turn, and ships after each flag, until a flag is refused.
 fn flag_until_refused(clerk: web.Client, take free_rolls: List<Row>) {
   senders = inspectors.map(name => client(name))
-  var count = 0
+  var count = 0, was_refused = false
   loop {
     for size in description_sizes {
       for character in characters {
@@ -120,7 +120,8 @@ fn flag_until_refused(clerk: web.Client, take free_rolls: List<Row>) {
             key = if key_size == 0 { none } else { some("{count}".pad_end(key_size, 'k')) }
             sent = NewDefect { across_mm: count % roll_count, description: character.repeat(size) }
             flagged = post(inspector, "/reels/{longest_reel_id}/defects", json.encode(sent), key)
-            has_shipped = ship_one(clerk, edit free_rolls)
+            has_shipped = ship_one(clerk, edit free_rolls, was_refused)
+            if not has_shipped { was_refused = true }
             if flagged.status != 201 {
               ensure(not has_shipped, "shipping stops first, but flag {count} got {flagged.status}")
               return
@@ -138,10 +139,15 @@ fn flag_until_refused(clerk: web.Client, take free_rolls: List<Row>) {
   }
 }
 
-fn ship_one(clerk: web.Client, edit free_rolls: List<Row>) -> Bool {
+// The store refuses the first shipment with 507. At the very end of the reserve, the runtime stops
+// whichever request comes next with 503, and that may be a later one.
+fn ship_one(clerk: web.Client, edit free_rolls: List<Row>, was_refused: Bool) -> Bool {
   roll = free_rolls.last() else panic("expected that shipping would have stopped by now")
   status = status_of(clerk, "/rolls/{roll.id}/ship", "\{}")
-  ensure(status is 200 | 507, "a free roll ships if there's room, but it got {status}")
+  ensure(
+    status is 200 | 507 or (was_refused and status == 503),
+    "a free roll ships if there's room, but it got {status}",
+  )
   if status == 200 { _ = free_rolls.pop() }
   status == 200
 }
