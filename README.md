@@ -76,7 +76,7 @@ A piece includes its `from` and not its `to`, however it was listed. So **a defe
 | `GET /reels/:id/cut`, `GET /rolls/:id/cut` | All staff | Shows how it was cut |
 | `GET /healthz` | Anyone | Says whether the server is up, and staff can sign in |
 
-A roll's `status` is `in_stock`, `cut` or `shipped`. Its `held_by` lists the open defects in it, and `can_ship` is true if it's in stock and there are none.
+A roll's `status` is `in_stock`, `cut` or `shipped`. Its `hold_count` counts the defects that hold it, and `held_by` lists the 20 oldest. `can_ship` is true if it's in stock and there are none. The filters go by all of them.
 
 A list returns `items` and `next`. Pass `next` as `from` for the following page, and set a page's size with `limit`, up to 200. A page of large items may be shorter, so go on until `next` is null. A list refuses any parameter that it doesn't have.
 

@@ -12,6 +12,11 @@ pub spec fn is_held_by(state: State, roll: Roll, defect_id: Text) -> Bool {
     and roll.area.along.from <= defect.position.along < roll.area.along.to
 }
 
+// The ids of all the defects that hold a roll. Ids sort by age.
+pub spec fn holders(state: State, roll: Roll) -> [Text] {
+  state.defects.entries().map(((id, _)) => id).filter(id => is_held_by(state, roll, id))
+}
+
 data OpenDefect { id: Text, position: Position }
 
 // Finds the holds on many rolls, and reads each reel's defects only once.
@@ -20,21 +25,49 @@ pub type Holds { pub readonly state: read State, by_reel: Map<Text, List<OpenDef
 
 pub fn Holds.new(state: State) -> Holds { Holds { state, by_reel: Map() } }
 
-// The ids of the defects that hold `roll`, oldest first.
-pub fn Holds.on(edit self, roll: Roll) -> List<Text> {
-  claim every id: Text { result.has(id) == is_held_by(@state, roll, id) }
+// How many defects hold a roll, and the ids of the oldest of them, oldest first.
+pub data Holders { count: Int, oldest: List<Text> }
 
-  reel = roll.source.reel
+// Counts every defect that holds `roll`, and names up to `limit` of them.
+pub fn Holds.on(edit self, roll: Roll, limit: Size) -> Holders {
+  claim result.count == holders(@state, roll).size
+  claim result.oldest == holders(@state, roll).first_items(limit)
+  claim (result.count > 0) == any id: Text { is_held_by(@state, roll, id) }
+
+  var count = 0, oldest = List<Text>()
+  for defect in @open_on(roll.source.reel) {
+    if roll.area.contains(defect.position) {
+      if count < limit { oldest.push(defect.id) }
+      count += 1
+    }
+  }
+
+  Holders { count, oldest }
+}
+
+pub fn Holds.has(edit self, roll: Roll, defect_id: Str) -> Bool {
+  claim result == is_held_by(@state, roll, defect_id)
+
+  open = @open_on(roll.source.reel)
+  place = place_of(open, defect_id) else return false
+  roll.area.contains(open[place].position)
+}
+
+fn Holds.open_on(edit self, reel: Text) -> edit List<OpenDefect> {
   if not @by_reel.has(reel) { @by_reel[reel] = open_defects(@state, reel) }
-  found = @by_reel.get(reel) else panic("it has just been added")
-  found.filter(defect => roll.area.contains(defect.position)).map(defect => defect.id)
+  @by_reel.get(reel) else panic("it has just been added")
+}
+
+fn place_of(open: [OpenDefect], defect_id: Str) -> Size? {
+  place = open.partition_point(defect => defect.id < defect_id)
+  if place < open.size and open[place].id == defect_id { place } else { none }
 }
 
 pub fn is_held(state: State, roll: Roll) -> Bool {
   claim result == any id: Text { is_held_by(state, roll, id) }
 
   var finder = Holds(state)
-  not finder.on(roll).is_empty()
+  finder.on(roll, limit: 0).count > 0
 }
 
 fn open_defects(state: State, reel: Text) -> List<OpenDefect> {

@@ -1,6 +1,7 @@
+import json
 import server/scenarios
 import ./mill {
-  add_reel, clear, clerk, cut, flag, four_rolls, roll, roll_ids, section, trim, with_server,
+  add_reel, clear, clerk, cut, flag, four_rolls, roll, roll_ids, section, ship, trim, with_server,
 }
 
 with scenarios
@@ -72,5 +73,25 @@ test "a roll is held until all of its defects are cleared, even two in one place
     expect clerk().get("/rolls/{rolls[0]}").json_at("held_by") == "[\"{second}\"]"
     _ = clear(second)
     expect held(rolls).is_empty()
+  })
+}
+
+test "a roll names its 20 oldest defects, but all of them count" {
+  count = each(20, 21, 22)
+  with_server(() => {
+    id = four_rolls("R-1")[0]
+    _ = flag("R-1", 50, 0)  // This one is the oldest, but it's in the next roll.
+    defects = List.filled_by(count, _ => flag("R-1", 20, 100).text_at("id"))
+    expect roll_ids(clerk().get("/rolls?held_by={defects[count - 1]}"), "items") == [id]
+
+    for cleared, defect in defects {
+      shown = clerk().get("/rolls/{id}")
+      expect shown.json_at("held_by") == json.encode(defects[cleared..].first_items(20))
+      expect shown.int_at("hold_count") == count - cleared
+      expect ship(id).status() == 409
+      _ = clear(defect)
+    }
+
+    expect ship(id).int_at("hold_count") == 0
   })
 }

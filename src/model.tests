@@ -153,6 +153,7 @@ data Listed {
   length_mm: Int,
   status: Text,
   held_by: List<Text>,
+  hold_count: Int,
   can_ship: Bool,
 }
 
@@ -164,7 +165,8 @@ fn Model.expect_same_rolls(self) {
     width_mm: sheet.rows[0].size,
     length_mm: sheet.rows.size,
     status: sheet.status,
-    held_by: @held_by(sheet),
+    held_by: copy @held_by(sheet).first_items(20),
+    hold_count: @held_by(sheet).size,
     can_ship: @can_ship(sheet),
   })
 

@@ -42,7 +42,6 @@ fn Search.accepts(self, roll: RollView) -> Bool {
     and (@status is none or @status == roll.status)
     and (@is_held is none or @is_held == roll.is_held)
     and (@can_ship is none or @can_ship == roll.can_ship)
-    and (@held_by is not some(defect) or roll.held_by.has(defect))
 }
 
 // The only reel that can have a match, if there's one. An unknown reel or defect gets 404.
@@ -73,6 +72,8 @@ fn Search.only_status(self) -> Status? {
 fn Search.view_if_accepted(self, edit finder: Holds, id: Str, roll: Roll) -> RollView? {
   claim (result is not none) == @matches(old finder.state, roll)
 
+  // The view's `held_by` has only the oldest defects, and the filter goes by all of them.
+  if @held_by is some(defect) and not finder.has(roll, defect) { return none }
   view = rolls.view(edit finder, id, roll)
   if @accepts(view) { view } else { none }
 }

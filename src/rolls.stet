@@ -24,22 +24,26 @@ pub data RollView {
   status: Status,
   is_held: Bool,
   held_by: List<Text>,
+  hold_count: Int,
   can_ship: Bool,
   shipped: Stamp?,
 }
 
 pub RollView is Json { writes_null = true }
 
-pub fn view(edit finder: Holds, id: Str, roll: Roll) -> RollView {
-  claim every defect_id: Text {
-    result.held_by.has(defect_id) == holds.is_held_by(old finder.state, roll, defect_id)
-  }
+// Every defect of a reel may hold every roll, so a roll names only its oldest.
+const max_held_by = 20
 
-  claim result.is_held == (result.held_by.size > 0)
+pub fn view(edit finder: Holds, id: Str, roll: Roll) -> RollView {
+  claim result.held_by == holds.holders(old finder.state, roll).first_items(20)
+  claim result.hold_count == holds.holders(old finder.state, roll).size
+  claim result.is_held
+    == any defect_id: Text { holds.is_held_by(old finder.state, roll, defect_id) }
+
   claim result.can_ship == (roll.fate is :in_stock and not result.is_held)
 
-  held_by = finder.on(roll)
-  is_held = not held_by.is_empty()
+  holders = finder.on(roll, limit: max_held_by)
+  is_held = holders.count > 0
   RollView {
     id,
     reel: roll.source.reel,
@@ -51,7 +55,8 @@ pub fn view(edit finder: Holds, id: Str, roll: Roll) -> RollView {
     along_mm: roll.area.along,
     status: roll.fate.status(),
     is_held,
-    held_by,
+    held_by: holders.oldest,
+    hold_count: holders.count,
     can_ship: roll.fate is :in_stock and not is_held,
     shipped: if roll.fate is :shipped(stamp) { stamp } else { none },
   }

@@ -15,7 +15,7 @@ data NewDefect is Json { across_mm: Int, along_mm: Int = 0, description: Text = 
 data Row { id: Text }
 data Cut is Json { rolls: List<Row> }
 data Defect is Json { id: Text, description: Text }
-data Roll is Json { held_by: List<Text> }
+data Roll is Json { hold_count: Int }
 
 fn start() -> exec.Child {
   program = settings.program("PROGRAM") else panic("PROGRAM isn't set")
@@ -91,7 +91,7 @@ fn flag_until_shortened(inspector: web.Client, clerk: web.Client, roll: Row) {
     ensure(clerk.get_json<Defect>("/defects/{defect.id}") == defect, "the reply shows what's kept")
     ensure(status_of(clerk, "/rolls/{roll.id}/ship", "\{}") == 409, "the roll is held")
     ensure(flag_at_length(inspector, 0, "long-{count}") == defect, "a repeat gets the same defect")
-    ensure(clerk.get_json<Roll>("/rolls/{roll.id}").held_by.size == count, "each is saved once")
+    ensure(clerk.get_json<Roll>("/rolls/{roll.id}").hold_count == count, "each is saved once")
     return
   }
 
