@@ -62,12 +62,14 @@ A rewinder takes off a roll's outer end first, which on a roll from the winder i
 
 A piece includes its `from` and not its `to`, however it was listed. So **a defect right on a cut belongs to the piece that starts there**, and positions across a 2,500 mm reel go from 0 to 2,499.
 
+A defect runs from where it begins toward the reel's back edge and end, and all of it has to be on the reel. It too includes where it begins and not where it ends. It holds every roll that shares a position with it, and none that only borders it.
+
 ## Routes
 | Route | Who | What it does |
 |-|-|-|
 | `POST /reels` | Planner | Registers a reel. Its `id` has up to 40 capital letters, digits and hyphens |
 | `POST /reels/:id/cut`, `POST /rolls/:id/cut` | Planner | Records a cut, and returns its `rolls` and `trim` |
-| `POST /reels/:id/defects` | Inspector | Flags a defect |
+| `POST /reels/:id/defects` | Inspector | Flags a defect that begins at `across_mm` and `along_mm`. Its `width_mm` and `length_mm` are 1 if left out |
 | `POST /defects/:id/clear` | Inspector | Clears it |
 | `POST /rolls/:id/ship` | Clerk | Marks a roll shipped |
 | `GET /rolls` | All staff | Lists rolls, by any of `reel`, `status`, `is_held`, `held_by` (a defect's id) and `can_ship` |

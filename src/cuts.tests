@@ -1,7 +1,7 @@
 import server/scenarios { kill, start }
 import ./mill {
-  add_reel, clerk, cut, cut_from, flag, layout_json, planner, refusal, roll, roll_ids, section,
-  ship, trim, with_server,
+  add_reel, bad_field, clerk, cut, cut_from, flag, layout_json, planner, refusal, roll, roll_ids,
+  section, ship, trim, with_server,
 }
 import ./slitting { Strip }
 
@@ -129,11 +129,6 @@ fn bounds(reply: scenarios.Reply, list: Str = "rolls") -> List<Text> {
     across = "{reply.int_at("{at}.across_mm.from")}-{reply.int_at("{at}.across_mm.to")}"
     "{across} {reply.int_at("{at}.along_mm.from")}-{reply.int_at("{at}.along_mm.to")}"
   })
-}
-
-fn bad_field(reply: scenarios.Reply) -> Text {
-  expect reply.status() == 400
-  reply.text_at("field")
 }
 
 fn held_rolls(defect: scenarios.Reply) -> List<Text> {

@@ -5,7 +5,7 @@ import server/http { Created, Reply, Request, Response, SignedIn }
 import server/verbs { Verbs }
 import ./access { Inspector }
 import ./paging { Page, PageQuery }
-import ./paper { Offset, Position }
+import ./paper { Extent, Offset, Position }
 import ./state { database, Defect, Stamp, State }
 
 pub fn add_routes(edit router: http.Router<Text>) {
@@ -20,6 +20,8 @@ data DefectView {
   reel: Text,
   across_mm: Int,
   along_mm: Int,
+  width_mm: Int,
+  length_mm: Int,
   description: Text,
   flagged: Stamp,
   cleared: Stamp?,
@@ -33,6 +35,8 @@ fn view(id: Str, defect: Defect) -> DefectView {
     reel: defect.reel,
     across_mm: defect.position.across,
     along_mm: defect.position.along,
+    width_mm: defect.width_mm,
+    length_mm: defect.length_mm,
     description: defect.description,
     flagged: defect.flagged,
     cleared: defect.cleared,
@@ -40,7 +44,14 @@ fn view(id: Str, defect: Defect) -> DefectView {
 }
 
 type Description = Text where it.char_count() <= 1000
-data NewDefect is Json { across_mm: Offset, along_mm: Offset, description: Description = "" }
+
+data NewDefect is Json {
+  across_mm: Offset,
+  along_mm: Offset,
+  width_mm: Extent = 1,
+  length_mm: Extent = 1,
+  description: Description = "",
+}
 
 // How much of a flag is saved. The reply is saved with it if it has an idempotency key.
 type Kept = everything | short_description | short_description_and_no_reply
@@ -48,10 +59,12 @@ type Kept = everything | short_description | short_description_and_no_reply
 // The hold matters more than the words. Only the store knows whether it has room, and when it's
 // full it takes only small changes, so each refusal is followed by a smaller try.
 fn flag_defect(inspector: Inspector, request: Request, id: Str, new: NewDefect) -> Response {
-  claim before State.flag_defect(_, _, reel_id, flagged, description) {
+  claim before State.flag_defect(_, _, reel_id, flagged, width_mm, length_mm, description) {
     reel_id == id
       and flagged.across == new.across_mm
       and flagged.along == new.along_mm
+      and width_mm == new.width_mm
+      and length_mm == new.length_mm
       and (description == new.description or description == new.description.first_chars(30))
   }
 
@@ -76,10 +89,12 @@ fn save_flag(
   new: NewDefect,
   kept: Kept,
 ) -> Response {
-  claim before State.flag_defect(_, _, reel_id, flagged, saved) {
+  claim before State.flag_defect(_, _, reel_id, flagged, width_mm, length_mm, saved) {
     reel_id == id
       and flagged.across == new.across_mm
       and flagged.along == new.along_mm
+      and width_mm == new.width_mm
+      and length_mm == new.length_mm
       and saved
         == if kept is :everything { new.description[..] } else { new.description.first_chars(30) }
   }
@@ -94,7 +109,7 @@ fn save_flag(
   database.write(request, inspector.caller, (state, tx) => {
     // The reply isn't secret, but this is how to keep the store from saving it.
     if kept is :short_description_and_no_reply { tx.mark_response_secret() }
-    defect_id = state.flag_defect(edit tx, id, position, description)
+    defect_id = state.flag_defect(edit tx, id, position, new.width_mm, new.length_mm, description)
     Created(view(defect_id, state.defect(defect_id))).respond()
   })
 }

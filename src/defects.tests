@@ -1,5 +1,8 @@
 import server/scenarios { set_disk_fault }
-import ./mill { add_reel, clear, clerk, flag, inspector, planner, refusal, signed_in, with_server }
+import ./mill {
+  add_reel, bad_field, clear, clerk, flag, flag_patch, inspector, planner, refusal, signed_in,
+  with_server,
+}
 
 with scenarios
 
@@ -10,6 +13,7 @@ test "a defect is flagged by its position on a reel" {
     defect = inspector().post("/reels/R-1/defects", body)
     expect defect.status() == 201 and defect.text_at("description") == "hole"
     expect defect.int_at("across_mm") == 30 and defect.int_at("along_mm") == 700
+    expect defect.int_at("width_mm") == 1 and defect.int_at("length_mm") == 1
     expect defect.text_at("flagged.by") == "ida" and defect.json_at("cleared") == "null"
 
     expect clerk().get("/defects/{defect.text_at("id")}").body == defect.body
@@ -27,6 +31,30 @@ test "a defect has to be on the reel" {
     expect refusal(flag("R-1", 0, 1000)) == "422 off_reel"
     expect flag("R-1", -1, 0).status() == 400 and flag("R-1", 0, -1).status() == 400
     expect flag("R-2", 0, 0).status() == 404
+  })
+}
+
+test "a defect has a size, and all of it has to be on the reel" {
+  with_server(() => {
+    _ = add_reel("R-1")
+    patch = flag_patch("R-1", 30, 700, 70, 300)
+    expect patch.int_at("width_mm") == 70 and patch.int_at("length_mm") == 300
+    expect refusal(flag_patch("R-1", 30, 700, 71, 300)) == "422 off_reel"
+    expect refusal(flag_patch("R-1", 30, 700, 70, 301)) == "422 off_reel"
+    expect clerk().get("/reels/R-1/defects").json_at("items") == "[{patch.body}]"
+  })
+}
+
+test "a defect's width and length are each 1 to 1,000,000,000" {
+  most = 1_000_000_000
+  with_server(() => {
+    _ = add_reel("R-1", most, most)
+    expect flag_patch("R-1", 0, 0, most, most).status() == 201
+    expect refusal(flag_patch("R-1", most, most, most, most)) == "422 off_reel"
+    for bad in [-1, 0, most + 1] {
+      expect bad_field(flag_patch("R-1", 0, 0, bad, 1)) == "width_mm"
+      expect bad_field(flag_patch("R-1", 0, 0, 1, bad)) == "length_mm"
+    }
   })
 }
 

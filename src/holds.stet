@@ -1,15 +1,22 @@
 // Which defects hold a roll. Holds aren't stored. They're worked out from where the roll and the
 // defects lie on the parent reel, so neither a roll's generation nor when it was cut matters.
-import ./paper { Position }
-import ./state { Roll, State }
+import ./paper { Area }
+import ./state { Defect, Roll, State }
 
-// The rule for a hold. It spells out the bounds, so that it shares no slip with `Area.contains`.
+// The rule for a hold.
 pub spec fn is_held_by(state: State, roll: Roll, defect_id: Text) -> Bool {
   state.defects.row(defect_id) is some(defect)
     and defect.cleared is none
     and defect.reel == roll.source.reel
-    and roll.area.across.from <= defect.position.across < roll.area.across.to
-    and roll.area.along.from <= defect.position.along < roll.area.along.to
+    and shares_position(defect, roll.area)
+}
+
+// It spells out the bounds, so that it shares no slip with `Defect.area` or `Area.overlaps`.
+pub spec fn shares_position(defect: Defect, area: Area) -> Bool {
+  max(defect.position.across, area.across.from)
+      < min(defect.position.across + defect.width_mm, area.across.to)
+    and max(defect.position.along, area.along.from)
+      < min(defect.position.along + defect.length_mm, area.along.to)
 }
 
 // The ids of all the defects that hold a roll. Ids sort by age.
@@ -17,7 +24,7 @@ pub spec fn holders(state: State, roll: Roll) -> [Text] {
   state.defects.entries().map(((id, _)) => id).filter(id => is_held_by(state, roll, id))
 }
 
-data OpenDefect { id: Text, position: Position }
+data OpenDefect { id: Text, area: Area }
 
 // Finds the holds on many rolls, and reads each reel's defects only once.
 pub type Holds { pub readonly state: read State, by_reel: Map<Text, List<OpenDefect>> }
@@ -36,7 +43,7 @@ pub fn Holds.on(edit self, roll: Roll, limit: Size) -> Holders {
 
   var count = 0, oldest = List<Text>()
   for defect in @open_on(roll.source.reel) {
-    if roll.area.contains(defect.position) {
+    if roll.area.overlaps(defect.area) {
       if count < limit { oldest.push(defect.id) }
       count += 1
     }
@@ -50,7 +57,7 @@ pub fn Holds.has(edit self, roll: Roll, defect_id: Str) -> Bool {
 
   open = @open_on(roll.source.reel)
   place = place_of(open, defect_id) else return false
-  roll.area.contains(open[place].position)
+  roll.area.overlaps(open[place].area)
 }
 
 fn Holds.open_on(edit self, reel: Text) -> edit List<OpenDefect> {
@@ -74,7 +81,7 @@ fn open_defects(state: State, reel: Text) -> List<OpenDefect> {
   claim are_open_defects(state, reel, result)
 
   rows = state.defects.all_with_key(it => it.open, reel).to_list()
-  rows.map(((id, defect)) => OpenDefect { id, position: defect.position })
+  rows.map(((id, defect)) => OpenDefect { id, area: defect.area() })
 }
 
 spec fn are_open_defects(state: State, reel: Text, found: [OpenDefect]) -> Bool {
@@ -82,7 +89,7 @@ spec fn are_open_defects(state: State, reel: Text, found: [OpenDefect]) -> Bool 
     state.defects.row(entry.id) is some(defect)
       and defect.reel == reel
       and defect.cleared is none
-      and defect.position == entry.position
+      and defect.area() == entry.area
   })
     and every id: Text {
       if state.defects.row(id) is some(defect) and defect.reel == reel and defect.cleared is none {

@@ -1,7 +1,8 @@
 import json
 import server/scenarios
 import ./mill {
-  add_reel, clear, clerk, cut, flag, four_rolls, roll, roll_ids, section, ship, trim, with_server,
+  add_reel, clear, clerk, cut, flag, flag_patch, four_rolls, roll, roll_ids, section, ship, trim,
+  with_server,
 }
 
 with scenarios
@@ -26,6 +27,25 @@ test "a defect right on a cut holds only the roll that starts there" {
     rolls = four_rolls("R-1")
     _ = flag("R-1", across, along)
     expect held(rolls) == [rolls[expected]]
+  })
+}
+
+test "a patch holds each roll that it shares a position with, and none that it only borders" {
+  patches: List<(Int, Int, Int, Int, List<Int>)> = [
+    (0, 0, 10, 1000, []),
+    (0, 0, 11, 400, [0]),
+    (10, 0, 40, 401, [0, 2]),
+    (10, 400, 41, 600, [2, 3]),
+    (50, 399, 1, 2, [1, 3]),
+    (49, 399, 2, 2, [0, 1, 2, 3]),
+    (0, 0, 100, 1000, [0, 1, 2, 3]),
+  ]
+
+  (across, along, width, length, expected) = each(patches)
+  with_server(() => {
+    rolls = four_rolls("R-1")
+    expect flag_patch("R-1", across, along, width, length).status() == 201
+    expect held(rolls) == expected.map(index => rolls[index])
   })
 }
 

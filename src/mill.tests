@@ -15,6 +15,14 @@ pub fn with_server(scene: fn()) {
   scenarios.run(main.main, files: [("staff.txt", staff_file)], scene)
 }
 
+// The same, with these files in its data folder.
+pub fn with_data(saved: [(Str, [u8])], scene: fn()) {
+  paths = saved.map(((name, _)) => "data/{name}")
+  var files: List<(Str, [u8])> = [("staff.txt", staff_file)]
+  for index, path in paths { files.push((path, saved[index].1)) }
+  scenarios.run(main.main, files: files, scene)
+}
+
 pub fn signed_in(name: Str) -> TestClient {
   as_user(name).with_header("authorization", "Bearer [REDACTED]{name}")
 }
@@ -33,6 +41,11 @@ pub fn add_reel(id: Str, width: Int = 100, length: Int = 1000) -> Reply {
 
 // A refusal's status and code, as in "409 reel_exists".
 pub fn refusal(reply: Reply) -> Text { "{reply.status()} {reply.text_at("error")}" }
+
+pub fn bad_field(reply: Reply) -> Text {
+  expect reply.status() == 400
+  reply.text_at("field")
+}
 
 pub fn roll(width_mm: Int) -> Strip { Strip { kind: :roll, width_mm } }
 pub fn trim(width_mm: Int) -> Strip { Strip { kind: :trim, width_mm } }
@@ -71,6 +84,12 @@ pub fn roll_ids(reply: Reply, list: Str = "rolls") -> List<Text> {
 pub fn flag(reel: Str, across: Int, along: Int) -> Reply {
   body = json.object().put("across_mm", across).put("along_mm", along).finish()
   inspector().post("/reels/{reel}/defects", body)
+}
+
+pub fn flag_patch(reel: Str, across: Int, along: Int, width: Int, length: Int) -> Reply {
+  begins = json.object().put("across_mm", across).put("along_mm", along)
+  inspector()
+    .post("/reels/{reel}/defects", begins.put("width_mm", width).put("length_mm", length).finish())
 }
 
 pub fn clear(defect: Str) -> Reply { inspector().post("/defects/{defect}/clear", "") }

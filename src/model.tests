@@ -9,6 +9,7 @@ const side = 6
 const reels = ["A", "B"]
 
 type Small = Int where 0 <= it < side
+type Side = Int where 1 <= it <= side
 type ReelIndex = Int where 0 <= it < 2
 
 // Where to cut a line of squares, as a bit for each gap. It's the same for the strips that are
@@ -18,6 +19,7 @@ data Knives { along: u8, across: u8, trim: u8, from_end: Bool = false, from_back
 type Step =
   | cut(pick: u8, knives: Knives)
   | flag(reel: ReelIndex, across: Small, along: Small)
+  | flag_patch(reel: ReelIndex, across: Small, along: Small, width: Side, length: Side)
   | clear(pick: u8)
   | ship(pick: u8)
   | crash
@@ -40,7 +42,7 @@ data Sheet {
   status: Text = "in_stock",
 }
 
-data Flaw { id: Text, reel: Text, square: Text, is_open: Bool = true }
+data Flaw { id: Text, reel: Text, squares: List<Text>, is_open: Bool = true }
 data Model { sheets: List<Sheet> = [], flaws: List<Flaw> = [] }
 
 fn square(reel: Str, across: Int, along: Int) -> Text { "{reel} {across} {along}" }
@@ -74,7 +76,9 @@ fn squares_at(reel: Str, reply: scenarios.Reply, piece: Str) -> List<List<Text>>
 }
 
 fn Model.held_by(self, sheet: Sheet) -> List<Text> {
-  holding = @flaws.filter(flaw => flaw.is_open and sheet.rows.any(row => row.has(flaw.square)))
+  holding = @flaws.filter(
+    flaw => flaw.is_open and sheet.rows.any(row => row.any(name => flaw.squares.has(name)))
+  )
   holding.map(flaw => flaw.id)
 }
 
@@ -120,13 +124,26 @@ fn Model.cut(edit self, index: Int, knives: Knives) {
   }
 }
 
+// It's on the reel if the reel has each of its squares.
+fn Model.flag_patch(edit self, index: ReelIndex, across: Int, along: Int, width: Int, length: Int) {
+  reel = reels[index]
+  squares =
+    List.filled_by(width * length, at => square(reel, across + at % width, along + at / width))
+  is_on_reel = squares.all(name => @sheets[index].rows.any(row => row.has(name)))
+  reply = mill.flag_patch(reel, across, along, width, length)
+  expect reply.status() == if is_on_reel { 201 } else { 422 }
+  if is_on_reel { @flaws.push(Flaw { id: reply.text_at("id"), reel, squares }) }
+}
+
 fn Model.take_step(edit self, step: Step) {
   match step {
     :cut(pick, knives) => @cut(Int(pick) % @sheets.size, knives)
     :flag(reel, across, along) => {
       id = flag(reels[reel], across, along).text_at("id")
-      @flaws.push(Flaw { id, reel: reels[reel], square: square(reels[reel], across, along) })
+      @flaws.push(Flaw { id, reel: reels[reel], squares: [square(reels[reel], across, along)] })
     }
+    :flag_patch(reel, across, along, width, length) =>
+      @flag_patch(reel, across, along, width, length)
     :clear(pick) => if not @flaws.is_empty() {
       edit flaw = @flaws[Int(pick) % @flaws.size]
       expect clear(flaw.id).status() == if flaw.is_open { 200 } else { 409 }

@@ -54,7 +54,8 @@ pub fn Area.is_filled_by(self, pieces: [Area]) -> Bool {
 fn Span.encloses(self, other: Span) -> Bool { @from <= other.from and other.to <= @to }
 fn Span.overlaps(self, other: Span) -> Bool { @from < other.to and other.from < @to }
 
-fn Area.overlaps(self, other: Area) -> Bool {
+// Whether they share a position. Areas that only border each other don't.
+pub fn Area.overlaps(self, other: Area) -> Bool {
   @across.overlaps(other.across) and @along.overlaps(other.along)
 }
 

@@ -33,14 +33,14 @@ pub State is saved_state.Stored {
     kept_defects = tx.keeps_rule("a defect only changes by being cleared", defects_are_final)
     proved require kept_defects
 
-    // A defect that began cleared or off its reel would hold nothing.
+    // A defect that began cleared would hold nothing, and nor would any part that's off its reel.
     defects_begin_open = defects.all_changes(before.defects, (_, old_defect, new_defect) => {
       if old_defect is not none { return true }
       new_defect is some(defect)
         and defect.cleared is none
         and reels.get(defect.reel) is some(reel)
-        and defect.position.across < reel.width_mm
-        and defect.position.along < reel.length_mm
+        and defect.position.across + defect.width_mm <= reel.width_mm
+        and defect.position.along + defect.length_mm <= reel.length_mm
     })
 
     kept_flags = tx.keeps_rule("a new defect is open, and lies on its reel", defects_begin_open)

@@ -7,7 +7,7 @@ import server/saved_state { Tx }
 import server/store
 import ./access { Job }
 import ./holds
-import ./paper { Area, Extent, Position }
+import ./paper { Area, Extent, Position, Span }
 import ./slitting { Layout, Piece }
 
 // The mill's own number for a reel. There's no lower case, so one reel can't be entered twice under
@@ -75,12 +75,23 @@ pub RollIndexes is store.Indexes<Text, Roll> {
   }
 }
 
+// It begins at `position`, and runs toward the reel's back edge and end. Those that were saved
+// before defects had a size are 1 by 1.
 pub data Defect {
   reel: Text,
   position: Position,
+  width_mm: Extent = 1,
+  length_mm: Extent = 1,
   description: Text,
   flagged: Stamp,
   cleared: Stamp? = none,
+}
+
+pub fn Defect.area(self) -> Area {
+  Area {
+    across: Span { from: @position.across, to: @position.across + @width_mm },
+    along: Span { from: @position.along, to: @position.along + @length_mm },
+  }
 }
 
 // Both are by reel, and `open` leaves out the defects that have been cleared.
@@ -279,13 +290,15 @@ pub fn State.flag_defect(
   edit tx: Tx,
   reel_id: Str,
   position: Position,
+  width_mm: Extent,
+  length_mm: Extent,
   description: Str,
 ) -> Text {
-  // Any position on a reel can be flagged, until the reel has 10,000 open defects.
+  // Any patch that's all on a reel can be flagged, until the reel has 10,000 open defects.
   claim succeeds
     == ((old @reels).row(reel_id) is some(known)
-      and position.across < known.width_mm
-      and position.along < known.length_mm
+      and position.across + width_mm <= known.width_mm
+      and position.along + length_mm <= known.length_mm
       and (old @defects).rows_with(it => it.open, reel_id).size() < 10_000)
 
   claim if succeeds {
@@ -294,21 +307,27 @@ pub fn State.flag_defect(
       and @defects.row(result) is some(saved)
       and saved.reel == reel_id
       and saved.position == position
+      and saved.width_mm == width_mm
+      and saved.length_mm == length_mm
       and saved.description == description
       and saved.flagged.by == old tx.user_id
       and saved.cleared is none
   }
 
-  // It holds every roll of the reel that contains the position, even one that's yet to be cut.
+  // It holds every roll of the reel that shares a position with it, even one that's yet to be cut.
   claim if succeeds {
     every roll: Roll {
       holds.is_held_by(self, roll, result)
-        == (roll.source.reel == reel_id and roll.area.contains(position))
+        == (roll.source.reel == reel_id and any shared: Position {
+          roll.area.contains(shared)
+            and 0 <= shared.across - position.across < width_mm
+            and 0 <= shared.along - position.along < length_mm
+        })
     }
   }
 
   reel = @reel(reel_id)
-  if not reel.area().contains(position) {
+  if position.across + width_mm > reel.width_mm or position.along + length_mm > reel.length_mm {
     fail error.new(
       422,
       "Positions on this reel go up to {reel.width_mm - 1} mm across and {reel.length_mm - 1} mm along.",
@@ -326,7 +345,15 @@ pub fn State.flag_defect(
   // A full store refuses new rows but still lets rolls ship, so it mustn't refuse what stops them.
   tx.allow_when_full()
   id = tx.new_id()
-  @defects.insert(id, Defect { reel: reel_id, position, description, flagged: stamp(tx) })
+  @defects.insert(id, Defect {
+    reel: reel_id,
+    position,
+    width_mm,
+    length_mm,
+    description,
+    flagged: stamp(tx),
+  })
+
   id
 }
 

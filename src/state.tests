@@ -63,6 +63,8 @@ test "a defect only changes by being cleared" {
   expect broken_by(:inspector, state => state.defects.remove("open")) == rule
   expect broken_by(:inspector, state => state.defects.put("open", Defect { ..defect, reel: "CUT" }))
     == rule
+  expect broken_by(:inspector, state => state.defects.put("open", Defect { ..defect, width_mm: 2 }))
+    == rule
 }
 
 test "a new defect is open, and lies on its reel" {
@@ -72,12 +74,16 @@ test "a new defect is open, and lies on its reel" {
     Defect { ..defect, reel: "MISSING" },
     Defect { ..defect, position: Position { across: 100, along: 0 } },
     Defect { ..defect, position: Position { across: 0, along: 1000 } },
+    Defect { ..defect, width_mm: 96 },
+    Defect { ..defect, length_mm: 996 },
   ] {
     expect broken_by(:inspector, state => state.defects.put("new", new)) == rule
   }
 
   corner = Defect { ..defect, position: Position { across: 99, along: 999 } }
   expect broken_by(:inspector, state => state.defects.put("new", corner)) == ""
+  to_the_corner = Defect { ..defect, width_mm: 95, length_mm: 995 }
+  expect broken_by(:inspector, state => state.defects.put("new", to_the_corner)) == ""
 }
 
 fn mark_shipped(edit state: State) {
@@ -142,11 +148,14 @@ test "each change is made by someone whose job it is" {
 
 test "a reel has at most 10,000 open defects" {
   var state = sample(), tx = saved_state.fake_tx("ida", Moment.epoch())
-  for _ in 0..10_000 { _ = state.flag_defect(edit tx, "CUT", defect.position, "") }
-  expect state.flag_defect(edit tx, "CUT", defect.position, "") fails error.Error {
+  for _ in 0..10_000 {
+    _ = state.flag_defect(edit tx, "CUT", defect.position, 1, 1, "")
+  }
+
+  expect state.flag_defect(edit tx, "CUT", defect.position, 1, 1, "") fails error.Error {
     status: 409,
     ..,
   }
 
-  _ = state.flag_defect(edit tx, "A", defect.position, "")
+  _ = state.flag_defect(edit tx, "A", defect.position, 1, 1, "")
 }

@@ -1,0 +1,2 @@
+
+2664277150 3116 12 2 1799
