@@ -1,17 +1,20 @@
 // The routes for defects.
 import error
+import format
 import json { Json }
 import server/http { Created, Reply, Request, Response, SignedIn }
 import server/verbs { Verbs }
 import ./access { Inspector }
+import ./holds { Holds }
 import ./paging { Page, PageQuery }
-import ./paper { Extent, Offset, Position }
-import ./state { database, Defect, Stamp, State }
+import ./paper { Extent, Offset, Position, Span }
+import ./state { database, max_open_defects, Defect, Roll, Stamp, State }
 
 pub fn add_routes(edit router: http.Router<Text>) {
   router.write("POST /reels/:id/defects", flag_defect)
   router.write("POST /defects/:id/clear", clear_defect)
   router.read("GET /reels/:id/defects", list)
+  router.read("GET /rolls/:id/defects", list_holding)
   router.read("GET /defects/:id", show)
 }
 
@@ -40,6 +43,20 @@ fn view(id: Str, defect: Defect) -> DefectView {
     description: defect.description,
     flagged: defect.flagged,
     cleared: defect.cleared,
+  }
+}
+
+data Overlap { across_mm: Span, along_mm: Span }
+
+// A defect, and the part of it that's inside a roll.
+data HoldView { defect: format.Flat<DefectView>, overlap: Overlap }
+HoldView is Json { writes_null = true }
+
+fn view_hold(id: Str, defect: Defect, roll: Roll) -> HoldView {
+  inside = defect.area().overlap(roll.area)
+  HoldView {
+    defect: format.Flat(view(id, defect)),
+    overlap: Overlap { across_mm: inside.across, along_mm: inside.along },
   }
 }
 
@@ -129,6 +146,22 @@ fn list(_: SignedIn<Text>, request: Request, id: Str, query: PageQuery) -> Page<
     _ = state.reel(id)  // An unknown reel gets 404, and doesn't look free of defects.
     rows = state.defects.all_with_key(it => it.reel, id)
     page = rows.page(query.from, query.limit, (defect_id, defect) => some(view(defect_id, defect)))
+    Page { items: page.items, next: page.next }
+  })
+}
+
+// Lists the defects that hold a roll.
+fn list_holding(_: SignedIn<Text>, request: Request, id: Str, query: PageQuery) -> Page<HoldView> {
+  paging.check_names<PageQuery>(request)
+  database.read(request, state => {
+    roll = state.roll(id)
+    var finder = Holds(state)
+    holding = Set.of(finder.on(roll, limit: max_open_defects).oldest)
+    rows = state.defects.all_with_key(it => it.open, roll.source.reel)
+    page = rows.page(query.from, query.limit, (defect_id, defect) => {
+      if holding.has(defect_id) { view_hold(defect_id, defect, roll) } else { none }
+    })
+
     Page { items: page.items, next: page.next }
   })
 }

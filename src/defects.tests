@@ -1,7 +1,7 @@
 import server/scenarios { set_disk_fault }
 import ./mill {
-  add_reel, bad_field, clear, clerk, flag, flag_patch, inspector, planner, refusal, signed_in,
-  with_server,
+  add_reel, bad_field, clear, clerk, flag, flag_patch, four_rolls, inspector, overlaps, planner,
+  refusal, roll_ids, signed_in, with_server,
 }
 
 with scenarios
@@ -72,6 +72,32 @@ test "any inspector can clear a defect, once, and nobody else can" {
     expect refusal(clear(id)) == "409 already_cleared"
     expect clerk().get("/reels/R-1/defects").json_at("items") == "[{cleared.body}]"
     expect clear("unknown").status() == 404
+  })
+}
+
+test "a roll lists the defects that hold it, each with the part that's inside it" {
+  with_server(() => {
+    rolls = four_rolls("R-1")
+    streak = flag_patch("R-1", 45, 300, 10, 700)
+    (cleared, hole) = (flag("R-1", 10, 0).text_at("id"), flag("R-1", 20, 399).text_at("id"))
+    _ = clear(cleared)
+    expect overlaps(rolls[0]) == ["{streak.text_at("id")} 45-50 300-400", "{hole} 20-21 399-400"]
+
+    overlap = `"overlap":{"across_mm":{"from":50,"to":55},"along_mm":{"from":400,"to":1000}}`
+    expect clerk().get("/rolls/{rolls[3]}/defects").json_at("items")
+      == "[{streak.body.trim_suffix("}")},{overlap}}]"
+    expect overlaps(four_rolls("R-2")[0]).is_empty()
+    expect clerk().get("/rolls/unknown/defects").status() == 404
+  })
+}
+
+test "pages of a roll's defects miss none when one is cleared between them" {
+  with_server(() => {
+    path = "/rolls/{four_rolls("R-1")[0]}/defects?limit=2"
+    defects = List.filled_by(4, _ => flag("R-1", 10, 0).text_at("id"))
+    first = clerk().get(path)
+    _ = clear(defects[1])
+    expect roll_ids(clerk().get("{path}&from={first.text_at("next")}"), "items") == defects[2..]
   })
 }
 

@@ -42,6 +42,7 @@ test "each write is for one job, and every route needs a token" {
       "/rolls",
       "/rolls/{ids[0]}",
       "/rolls/{ids[0]}/cut",
+      "/rolls/{ids[0]}/defects",
     ] {
       for stranger in [anonymous(), signed_in("nobody")] {
         expect stranger.get(path).status() == 401

@@ -92,6 +92,19 @@ pub fn flag_patch(reel: Str, across: Int, along: Int, width: Int, length: Int) -
     .post("/reels/{reel}/defects", begins.put("width_mm", width).put("length_mm", length).finish())
 }
 
+// Each defect that holds a roll, and its overlap, as in "ID 10-50 0-400".
+pub fn overlaps(roll_id: Str) -> List<Text> {
+  listed = clerk().get("/rolls/{roll_id}/defects")
+  List.filled_by(listed.int_at("items.size"), index => {
+    spans = ["across_mm", "along_mm"].map(way => {
+      at = "items.{index}.overlap.{way}"
+      "{listed.int_at("{at}.from")}-{listed.int_at("{at}.to")}"
+    })
+
+    "{listed.text_at("items.{index}.id")} {spans.join(" ")}"
+  })
+}
+
 pub fn clear(defect: Str) -> Reply { inspector().post("/defects/{defect}/clear", "") }
 
 pub fn ship(id: Str) -> Reply { clerk().post("/rolls/{id}/ship", "") }

@@ -66,7 +66,7 @@ fn Knives.turn(self, rows: List<List<Text>>) -> List<List<Text>> {
   ordered.map(row => if @from_back { row.reversed() } else { copy row })
 }
 
-// The squares within the bounds that the server gives a roll or a piece of trim.
+// The squares within the bounds that the server gives a roll, a piece of trim or an overlap.
 fn squares_at(reel: Str, reply: scenarios.Reply, piece: Str) -> List<List<Text>> {
   (left, right) = (reply.int_at("{piece}.across_mm.from"), reply.int_at("{piece}.across_mm.to"))
   (top, bottom) = (reply.int_at("{piece}.along_mm.from"), reply.int_at("{piece}.along_mm.to"))
@@ -242,6 +242,16 @@ fn Model.expect_same_defects(self, limit: Int) {
   for reel in reels {
     ids = @flaws.filter(flaw => flaw.reel == reel).map(flaw => flaw.id)
     expect_pages("/reels/{reel}/defects?", limit, ids)
+  }
+
+  for sheet in @sheets.filter(sheet => sheet.is_roll) {
+    ids = @held_by(sheet)
+    expect_pages("{sheet.path}/defects?", limit, ids)
+    listed = clerk().get("{sheet.path}/defects")
+    for at, flaw in @flaws.filter(flaw => ids.has(flaw.id)) {
+      expect squares_at(sheet.reel, listed, "items.{at}.overlap").join([])
+        == sheet.rows.join([]).filter(name => flaw.squares.has(name))
+    }
   }
 }
 

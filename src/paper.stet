@@ -59,4 +59,18 @@ pub fn Area.overlaps(self, other: Area) -> Bool {
   @across.overlaps(other.across) and @along.overlaps(other.along)
 }
 
+// The paper that's in both.
+pub fn Area.overlap(self, other: Area) -> Area {
+  require @overlaps(other)
+  claim every position: Position {
+    result.contains(position) == (@contains(position) and other.contains(position))
+  }
+
+  Area { across: @across.overlap(other.across), along: @along.overlap(other.along) }
+}
+
+fn Span.overlap(self, other: Span) -> Span {
+  Span { from: max(@from, other.from), to: min(@to, other.to) }
+}
+
 fn Area.square_mm(self) -> Int { @across.size() * @along.size() }

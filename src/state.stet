@@ -105,7 +105,7 @@ pub DefectIndexes is store.Indexes<Text, Defect> {
 }
 
 // This keeps it quick to work out a reel's holds.
-const max_open_defects = 10_000
+pub const max_open_defects = 10_000
 
 pub type State {
   pub readonly reels: store.Table<Text, Reel> = store.Table(),
