@@ -71,6 +71,7 @@ A defect runs from where it begins toward the reel's back edge and end, and all 
 | `POST /reels/:id/cut`, `POST /rolls/:id/cut` | Planner | Records a cut, and returns its `rolls` and `trim` |
 | `POST /reels/:id/defects` | Inspector | Flags a defect that begins at `across_mm` and `along_mm`. Its `width_mm` and `length_mm` are 1 if left out |
 | `POST /defects/:id/clear` | Inspector | Clears it |
+| `POST /defects/:id/releases` | Inspector | Releases a `roll` from it, for a `reason` of 1 to 200 characters |
 | `POST /rolls/:id/ship` | Clerk | Marks a roll shipped |
 | `GET /rolls` | All staff | Lists rolls, by any of `reel`, `status`, `is_held`, `held_by` (a defect's id) and `can_ship` |
 | `GET /reels`, `GET /reels/:id/defects` | All staff | Lists reels, or a reel's defects |
@@ -91,7 +92,7 @@ A refusal has a code in `error`, and a `message`:
 |-|-|
 | 400, 401, 404 | A bad field, no valid token, or nothing there |
 | 403 | `wrong_role` |
-| 409 | `held`, `already_cut`, `already_shipped`, `already_cleared`, `reel_exists` or `too_many_defects` |
+| 409 | `held`, `not_held`, `already_cut`, `already_shipped`, `already_cleared`, `reel_exists` or `too_many_defects` |
 | 422 | `widths_mismatch`, `lengths_mismatch` or `off_reel` |
 | 507 | The memory or the disk is full |
 

@@ -156,7 +156,7 @@ fn list_holding(_: SignedIn<Text>, request: Request, id: Str, query: PageQuery) 
   database.read(request, state => {
     roll = state.roll(id)
     var finder = Holds(state)
-    holding = Set.of(finder.on(roll, limit: max_open_defects).oldest)
+    holding = Set.of(finder.on(id, roll, limit: max_open_defects).oldest)
     rows = state.defects.all_with_key(it => it.open, roll.source.reel)
     page = rows.page(query.from, query.limit, (defect_id, defect) => {
       if holding.has(defect_id) { view_hold(defect_id, defect, roll) } else { none }

@@ -1,14 +1,16 @@
 // Which defects hold a roll. Holds aren't stored. They're worked out from where the roll and the
-// defects lie on the parent reel, so neither a roll's generation nor when it was cut matters.
+// defects lie on the parent reel, and from the releases of the roll and of those it was cut from.
+import bitset { BitSet }
 import ./paper { Area }
 import ./state { Defect, Roll, State }
 
 // The rule for a hold.
-pub spec fn is_held_by(state: State, roll: Roll, defect_id: Text) -> Bool {
+pub spec fn is_held_by(state: State, id: Text, roll: Roll, defect_id: Text) -> Bool {
   state.defects.row(defect_id) is some(defect)
     and defect.cleared is none
     and defect.reel == roll.source.reel
     and shares_position(defect, roll.area)
+    and not is_released(state, id, roll, defect_id)
 }
 
 // It spells out the bounds, so that it shares no slip with `Defect.area` or `Area.overlaps`.
@@ -19,16 +21,76 @@ pub spec fn shares_position(defect: Defect, area: Area) -> Bool {
       < min(defect.position.along + defect.length_mm, area.along.to)
 }
 
+spec fn is_released(state: State, id: Text, roll: Roll, defect_id: Text) -> Bool {
+  state.releases.row((id, defect_id)) is not none
+    or inherits_release(state, roll.source.roll, defect_id)
+}
+
+// Whether a roll that's cut from `parent` is released from the defect by an earlier generation.
+spec fn inherits_release(state: State, parent: Text?, defect_id: Text) -> Bool {
+  any id: Text {
+    descends(state, parent, id) and state.releases.row((id, defect_id)) is not none
+  }
+}
+
+// Whether a roll that's cut from `parent` comes from roll `id`, in any generation.
+pub spec fn descends(state: State, parent: Text?, id: Text) -> Bool {
+  any generations: Int { forebear(state, parent, generations) == id }
+}
+
+// The roll that many generations before `parent`.
+pub spec fn forebear(state: State, parent: Text?, generations: Int) -> Text? {
+  if generations <= 0 { return parent }
+  id = try parent
+  forebear(state, state.rolls.row(id)?.source.roll, generations - 1)
+}
+
 // The ids of all the defects that hold a roll. Ids sort by age.
-pub spec fn holders(state: State, roll: Roll) -> [Text] {
-  state.defects.entries().map(((id, _)) => id).filter(id => is_held_by(state, roll, id))
+pub spec fn holders(state: State, id: Text, roll: Roll) -> [Text] {
+  state.defects.entries()
+    .map(((defect_id, _)) => defect_id)
+    .filter(defect_id => is_held_by(state, id, roll, defect_id))
+}
+
+// Whether one defect holds one roll. It reads none of the reel's other defects.
+pub fn has_hold(state: State, id: Text, roll: Roll, defect_id: Text) -> Bool {
+  claim result == is_held_by(state, id, roll, defect_id)
+
+  defect = state.defects.get(defect_id) else return false
+  if defect.cleared is not none or defect.reel != roll.source.reel { return false }
+  if not roll.area.overlaps(defect.area()) or state.releases.has((id, defect_id)) { return false }
+
+  var next = roll.source.roll
+  while next is some(earlier) {
+    if state.releases.has((earlier, defect_id)) { return false }
+    next = parent_of(state, earlier)
+  }
+
+  true
+}
+
+fn parent_of(state: State, id: Text) -> Text? {
+  roll = state.rolls.get(id) else panic("a roll that was cut stays in the register")
+  roll.source.roll
+}
+
+pub fn is_held(state: State, id: Text, roll: Roll) -> Bool {
+  claim result == any defect_id: Text { is_held_by(state, id, roll, defect_id) }
+
+  var finder = Holds(state)
+  finder.on(id, roll, limit: 0).count > 0
 }
 
 data OpenDefect { id: Text, area: Area }
 
-// Finds the holds on many rolls, and reads each reel's defects only once.
-pub type Holds { pub readonly state: read State, by_reel: Map<Text, List<OpenDefect>> }
-  claim every reel, found in @by_reel { are_open_defects(@state, reel, found) }
+// A reel's open defects, oldest first. For each roll that's been met as a parent, `passed_on` has
+// the places in that list of the defects that its pieces are released from.
+data ReelDefects { open: List<OpenDefect>, passed_on: Map<Text, BitSet> = Map() }
+
+// Finds the holds on many rolls, and reads each reel's defects and each parent's releases only
+// once.
+pub type Holds { pub readonly state: read State, by_reel: Map<Text, ReelDefects> }
+  claim every reel, found in @by_reel { are_open_defects(@state, reel, found.open) }
 
 pub fn Holds.new(state: State) -> Holds { Holds { state, by_reel: Map() } }
 
@@ -36,14 +98,17 @@ pub fn Holds.new(state: State) -> Holds { Holds { state, by_reel: Map() } }
 pub data Holders { count: Int, oldest: List<Text> }
 
 // Counts every defect that holds `roll`, and names up to `limit` of them.
-pub fn Holds.on(edit self, roll: Roll, limit: Size) -> Holders {
-  claim result.count == holders(@state, roll).size
-  claim result.oldest == holders(@state, roll).first_items(limit)
-  claim (result.count > 0) == any id: Text { is_held_by(@state, roll, id) }
+pub fn Holds.on(edit self, id: Text, roll: Roll, limit: Size) -> Holders {
+  claim result.count == holders(@state, id, roll).size
+  claim result.oldest == holders(@state, id, roll).first_items(limit)
+  claim (result.count > 0) == any defect_id: Text { is_held_by(@state, id, roll, defect_id) }
 
+  state = @state
+  edit found = @of_reel(roll.source.reel)
+  released = found.released(state, id, roll)
   var count = 0, oldest = List<Text>()
-  for defect in @open_on(roll.source.reel) {
-    if roll.area.overlaps(defect.area) {
+  for place, defect in found.open {
+    if roll.area.overlaps(defect.area) and not released.has(place) {
       if count < limit { oldest.push(defect.id) }
       count += 1
     }
@@ -52,29 +117,58 @@ pub fn Holds.on(edit self, roll: Roll, limit: Size) -> Holders {
   Holders { count, oldest }
 }
 
-pub fn Holds.has(edit self, roll: Roll, defect_id: Str) -> Bool {
-  claim result == is_held_by(@state, roll, defect_id)
+pub fn Holds.has(edit self, id: Text, roll: Roll, defect_id: Str) -> Bool {
+  claim result == is_held_by(@state, id, roll, defect_id)
 
-  open = @open_on(roll.source.reel)
-  place = place_of(open, defect_id) else return false
-  roll.area.overlaps(open[place].area)
+  state = @state
+  edit found = @of_reel(roll.source.reel)
+  place = place_of(found.open, defect_id) else return false
+  roll.area.overlaps(found.open[place].area) and not found.released(state, id, roll).has(place)
 }
 
-fn Holds.open_on(edit self, reel: Text) -> edit List<OpenDefect> {
-  if not @by_reel.has(reel) { @by_reel[reel] = open_defects(@state, reel) }
+fn Holds.of_reel(edit self, reel: Text) -> edit ReelDefects {
+  if not @by_reel.has(reel) {
+    @by_reel[reel] = ReelDefects { open: open_defects(@state, reel) }
+  }
+
   @by_reel.get(reel) else panic("it has just been added")
+}
+
+// The places of the defects that a roll is released from, itself or by an earlier generation.
+fn ReelDefects.released(edit self, state: State, id: Text, roll: Roll) -> BitSet {
+  if @open.is_empty() { return BitSet() }
+  var places = @inherited(state, roll.source.roll)
+  add_releases(edit places, state, @open, id)
+  places
+}
+
+// Goes up the generations to the reel, or to a roll that it has met before, and then back down.
+fn ReelDefects.inherited(edit self, state: State, parent: Text?) -> BitSet {
+  var unmet = List<Text>(), next = parent
+  while next is some(id) and not @passed_on.has(id) {
+    unmet.push(id)
+    next = parent_of(state, id)
+  }
+
+  var places = if next is some(id) { copy @passed_on[id] } else { BitSet() }
+  for id in reverse unmet {
+    add_releases(edit places, state, @open, id)
+    @passed_on[id] = places
+  }
+
+  places
+}
+
+// Adds the places in `open` of the defects that this very roll was released from.
+fn add_releases(edit places: BitSet, state: State, open: [OpenDefect], id: Text) {
+  for (_, defect_id) in state.releases.all().under(id).keys() {
+    if place_of(open, defect_id) is some(place) { places.add(place) }
+  }
 }
 
 fn place_of(open: [OpenDefect], defect_id: Str) -> Size? {
   place = open.partition_point(defect => defect.id < defect_id)
   if place < open.size and open[place].id == defect_id { place } else { none }
-}
-
-pub fn is_held(state: State, roll: Roll) -> Bool {
-  claim result == any id: Text { is_held_by(state, roll, id) }
-
-  var finder = Holds(state)
-  finder.on(roll, limit: 0).count > 0
 }
 
 fn open_defects(state: State, reel: Text) -> List<OpenDefect> {

@@ -11,6 +11,7 @@ import ./access
 import ./cuts
 import ./defects
 import ./reels
+import ./releases
 import ./roll_search
 import ./rolls
 import ./staff
@@ -22,6 +23,7 @@ fn add_routes(edit router: http.Router<Text>, staff_file: Path) {
   rolls.add_routes(edit router)
   roll_search.add_routes(edit router)
   defects.add_routes(edit router)
+  releases.add_routes(edit router)
   router.health("/healthz", () => not staff.tokens(staff_file).names().is_empty())
   router.background(() => staff.watch(staff_file))
 }

@@ -4,8 +4,8 @@ import server/access_test { Customer }
 import server/request_search
 import server/scenarios { Reply, anonymous, wait, write_file }
 import ./mill {
-  add_reel, clear, clerk, cut, flag, four_rolls, inspector, layout_json, planner, reel_json, roll,
-  roll_ids, section, ship, signed_in, with_server,
+  add_reel, clear, clerk, cut, flag, four_rolls, inspector, layout_json, planner, reel_json,
+  release_json, roll, roll_ids, section, ship, signed_in, with_server,
 }
 
 with scenarios
@@ -14,12 +14,13 @@ test "each write is for one job, and every route needs a token" {
   with_server(() => {
     _ = add_reel("WHOLE")
     ids = four_rolls("R-1")
-    defect = flag("R-1", 0, 0).text_at("id")
+    defect = flag("R-1", 50, 400).text_at("id")
     writes = [
       ("pat", "/reels", reel_json("R-2")),
       ("pat", "/reels/WHOLE/cut", layout_json([section(1000, [roll(100)])])),
       ("pat", "/rolls/{ids[0]}/cut", layout_json([section(400, [roll(40)])])),
       ("ida", "/reels/R-1/defects", Text(`{"across_mm":1,"along_mm":1}`)),
+      ("ida", "/defects/{defect}/releases", release_json(ids[3])),
       ("ida", "/defects/{defect}/clear", ""),
       ("cleo", "/rolls/{ids[1]}/ship", ""),
     ]

@@ -107,6 +107,14 @@ pub fn overlaps(roll_id: Str) -> List<Text> {
 
 pub fn clear(defect: Str) -> Reply { inspector().post("/defects/{defect}/clear", "") }
 
+pub fn release_json(roll_id: Str, reason: Str = "sound") -> Text {
+  json.object().put("roll", roll_id).put("reason", reason).finish()
+}
+
+pub fn release(defect: Str, roll_id: Str, reason: Str = "sound") -> Reply {
+  inspector().post("/defects/{defect}/releases", release_json(roll_id, reason))
+}
+
 pub fn ship(id: Str) -> Reply { clerk().post("/rolls/{id}/ship", "") }
 
 // Cuts a new reel at 10 and 50 across, and at 400 along. The first 10 across are trim.

@@ -23,8 +23,8 @@ data Search {
 Search is http.Query { null_is_none = false }
 
 // What the filters mean, in terms of what's saved.
-spec fn Search.matches(self, state: State, roll: Roll) -> Bool {
-  is_held = any id: Text { holds.is_held_by(state, roll, id) }
+spec fn Search.matches(self, state: State, id: Text, roll: Roll) -> Bool {
+  is_held = any defect: Text { holds.is_held_by(state, id, roll, defect) }
   (@reel is not some(reel) or roll.source.reel == reel)
     and (match @status {
       none => true
@@ -34,7 +34,7 @@ spec fn Search.matches(self, state: State, roll: Roll) -> Bool {
     })
     and (@is_held is not some(wanted) or wanted == is_held)
     and (@can_ship is not some(free) or free == (roll.fate is :in_stock and not is_held))
-    and (@held_by is not some(defect) or holds.is_held_by(state, roll, defect))
+    and (@held_by is not some(defect) or holds.is_held_by(state, id, roll, defect))
 }
 
 fn Search.accepts(self, roll: RollView) -> Bool {
@@ -47,8 +47,8 @@ fn Search.accepts(self, roll: RollView) -> Bool {
 // The only reel that can have a match, if there's one. An unknown reel or defect gets 404.
 fn Search.only_reel(self, state: State) -> Text? {
   claim if succeeds and result is some(reel) {
-    every roll: Roll {
-      if @matches(state, roll) { roll.source.reel == reel }
+    every roll_id: Text, roll: Roll {
+      if @matches(state, roll_id, roll) { roll.source.reel == reel }
     }
   }
 
@@ -60,8 +60,8 @@ fn Search.only_reel(self, state: State) -> Text? {
 fn Search.only_status(self) -> Status? {
   claim if result is some(status) {
     every state: State {
-      every roll: Roll {
-        if @matches(state, roll) { roll.fate.status() == status }
+      every roll_id: Text, roll: Roll {
+        if @matches(state, roll_id, roll) { roll.fate.status() == status }
       }
     }
   }
@@ -70,10 +70,10 @@ fn Search.only_status(self) -> Status? {
 }
 
 fn Search.view_if_accepted(self, edit finder: Holds, id: Str, roll: Roll) -> RollView? {
-  claim (result is not none) == @matches(old finder.state, roll)
+  claim (result is not none) == @matches(old finder.state, id, roll)
 
   // The view's `held_by` has only the oldest defects, and the filter goes by all of them.
-  if @held_by is some(defect) and not finder.has(roll, defect) { return none }
+  if @held_by is some(defect) and not finder.has(id, roll, defect) { return none }
   view = rolls.view(edit finder, id, roll)
   if @accepts(view) { view } else { none }
 }

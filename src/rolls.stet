@@ -35,14 +35,14 @@ pub RollView is Json { writes_null = true }
 const max_held_by = 20
 
 pub fn view(edit finder: Holds, id: Str, roll: Roll) -> RollView {
-  claim result.held_by == holds.holders(old finder.state, roll).first_items(20)
-  claim result.hold_count == holds.holders(old finder.state, roll).size
+  claim result.held_by == holds.holders(old finder.state, id, roll).first_items(20)
+  claim result.hold_count == holds.holders(old finder.state, id, roll).size
   claim result.is_held
-    == any defect_id: Text { holds.is_held_by(old finder.state, roll, defect_id) }
+    == any defect_id: Text { holds.is_held_by(old finder.state, id, roll, defect_id) }
 
   claim result.can_ship == (roll.fate is :in_stock and not result.is_held)
 
-  holders = finder.on(roll, limit: max_held_by)
+  holders = finder.on(id, roll, limit: max_held_by)
   is_held = holders.count > 0
   RollView {
     id,

@@ -4,7 +4,7 @@ part of state
 pub State is saved_state.Stored {
   // This runs after every change. If a rule is broken, nothing is saved.
   fn rules(before: State, after: State, edit tx: Tx) {
-    State { reels, rolls, defects } = after
+    State { reels, rolls, defects, releases } = after
 
     reels_are_final = reels.all_changes(before.reels, (_, old_reel, new_reel) => {
       was = old_reel else return true
@@ -46,8 +46,23 @@ pub State is saved_state.Stored {
     kept_flags = tx.keeps_rule("a new defect is open, and lies on its reel", defects_begin_open)
     proved require kept_flags
 
-    only_free_rolls_ship = rolls.all_changes(before.rolls, (_, _, new_roll) => {
-      not (new_roll is some(roll) and roll.fate is :shipped(_) and holds.is_held(after, roll))
+    releases_are_final = releases.all_old_rows(before.releases, _ => false)
+    kept_releases = tx.keeps_rule("a release is never rewritten", releases_are_final)
+    proved require kept_releases
+
+    // Releasing a roll that has been cut would free pieces that nobody has looked at.
+    releases_lift_holds = releases.all_changes(before.releases, ((roll_id, defect_id), _, _) => {
+      before.rolls.get(roll_id) is some(roll)
+        and roll.fate is not :cut(_)
+        and holds.has_hold(before, roll_id, roll, defect_id)
+    })
+
+    kept_lifts =
+      tx.keeps_rule("a release is of an uncut roll that its defect held", releases_lift_holds)
+    proved require kept_lifts
+
+    only_free_rolls_ship = rolls.all_changes(before.rolls, (id, _, new_roll) => {
+      not (new_roll is some(roll) and roll.fate is :shipped(_) and holds.is_held(after, id, roll))
     })
 
     kept_holds = tx.keeps_rule("a held roll doesn't ship", only_free_rolls_ship)
@@ -67,6 +82,7 @@ pub State is saved_state.Stored {
         tx.role == if roll?.fate is some(:shipped(_)) { Job.clerk.role } else { Job.planner.role }
       })
       and defects.all_changes(before.defects, (_, _, _) => tx.role == Job.inspector.role)
+      and releases.all_changes(before.releases, (_, _, _) => tx.role == Job.inspector.role)
     tx.guard_rule("each change is made by someone whose job it is", by_right_job)
   }
 }

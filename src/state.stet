@@ -94,6 +94,12 @@ pub fn Defect.area(self) -> Area {
   }
 }
 
+fn Defect.check_open(self) {
+  if @cleared is not none {
+    fail error.conflict("It has already been cleared.", code: "already_cleared")
+  }
+}
+
 // Both are by reel, and `open` leaves out the defects that have been cleared.
 pub data DefectIndexes { reel: store.Index<Text>, open: store.Index<Text> }
 
@@ -104,6 +110,18 @@ pub DefectIndexes is store.Indexes<Text, Defect> {
   }
 }
 
+// An inspector's word that a roll is sound despite a defect. Its key is the roll's id and then the
+// defect's. `order` sorts by age, even if the clock is set back.
+pub data Release { order: Text, reason: Text, released: Stamp }
+
+pub data ReleaseIndexes { defect: store.Index<(Text, Text)> }
+
+pub ReleaseIndexes is store.Indexes<(Text, Text), Release> {
+  fn add_keys(edit self, key: (Text, Text), release: Release) {
+    @defect.add((key.1, release.order))
+  }
+}
+
 // This keeps it quick to work out a reel's holds.
 pub const max_open_defects = 10_000
 
@@ -111,6 +129,8 @@ pub type State {
   pub readonly reels: store.Table<Text, Reel> = store.Table(),
   pub readonly rolls: store.Table<Text, Roll, store.InMemory, RollIndexes> = store.Table(),
   pub readonly defects: store.Table<Text, Defect, store.InMemory, DefectIndexes> = store.Table(),
+  pub readonly releases: store.Table<(Text, Text), Release, store.InMemory, ReleaseIndexes> =
+    store.Table(),
 }
 
 pub State is store.Tables
@@ -316,8 +336,8 @@ pub fn State.flag_defect(
 
   // It holds every roll of the reel that shares a position with it, even one that's yet to be cut.
   claim if succeeds {
-    every roll: Roll {
-      holds.is_held_by(self, roll, result)
+    every roll_id: Text, roll: Roll {
+      holds.is_held_by(self, roll_id, roll, result)
         == (roll.source.reel == reel_id and any shared: Position {
           roll.area.contains(shared)
             and 0 <= shared.across - position.across < width_mm
@@ -365,19 +385,47 @@ pub fn State.clear_defect(edit self, tx: Tx, id: Str) {
   }
 
   claim if succeeds {
-    every roll: Roll { not holds.is_held_by(self, roll, id) }
+    every roll_id: Text, roll: Roll { not holds.is_held_by(self, roll_id, roll, id) }
   }
 
   // Clearing one defect releases none of the others' holds.
   claim @defects.differs_only_at(old @defects, id)
 
   var defect = @defect(id)
-  if defect.cleared is not none {
-    fail error.conflict("It has already been cleared.", code: "already_cleared")
-  }
-
+  defect.check_open()
   defect.cleared = stamp(tx)
   @defects.put(id, defect)
+}
+
+pub fn State.release_roll(edit self, edit tx: Tx, defect_id: Str, roll_id: Str, reason: Str) {
+  // A roll is released if the defect holds it and it hasn't been cut, and never otherwise.
+  claim succeeds
+    == ((old @rolls).row(roll_id) is some(was)
+      and was.fate is not :cut(_)
+      and holds.is_held_by(old self, roll_id, was, defect_id))
+
+  claim if succeeds {
+    @releases.row((roll_id, defect_id)) is some(saved)
+      and saved.reason == reason
+      and saved.released.by == old tx.user_id
+  }
+
+  // Nothing else changes, so the defect stays open.
+  claim @releases.differs_only_at(old @releases, (roll_id, defect_id))
+  claim identical(self, State { ..old self, releases: @releases })
+
+  (defect, roll) = (@defect(defect_id), @roll(roll_id))
+  defect.check_open()
+  if roll.fate is :cut(_) { fail already_cut() }
+  if not holds.has_hold(self, roll_id, roll, defect_id) {
+    fail error.conflict("The defect doesn't hold this roll.", code: "not_held")
+  }
+
+  @releases.insert((roll_id, defect_id), Release {
+    order: tx.new_id(),
+    reason,
+    released: stamp(tx),
+  })
 }
 
 pub fn State.ship_roll(edit self, tx: Tx, id: Str) {
@@ -385,7 +433,7 @@ pub fn State.ship_roll(edit self, tx: Tx, id: Str) {
   claim succeeds
     == ((old @rolls).row(id) is some(was)
       and was.fate is :in_stock
-      and every defect_id: Text { not holds.is_held_by(old self, was, defect_id) })
+      and every defect_id: Text { not holds.is_held_by(old self, id, was, defect_id) })
 
   claim if succeeds { @rolls.row(id)?.fate is some(:shipped(_)) }
   claim @rolls.differs_only_at(old @rolls, id)
@@ -393,7 +441,7 @@ pub fn State.ship_roll(edit self, tx: Tx, id: Str) {
 
   var roll = @roll(id)
   roll.check_in_stock()
-  if holds.is_held(self, roll) {
+  if holds.is_held(self, id, roll) {
     fail error.conflict("An open defect holds it.", code: "held")
   }
 

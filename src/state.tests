@@ -13,6 +13,8 @@ const defect = Defect {
   flagged: signed,
 }
 
+const release = Release { order: "1", reason: "sound", released: signed }
+
 // Reel A is whole, and reel CUT has become roll OLD and then roll 1.
 fn sample() -> State {
   var state = State {}
@@ -26,8 +28,9 @@ fn sample() -> State {
 }
 
 // The first rule that someone in this job breaks by editing the sample, or "" if there's none.
-fn broken_by(job: Job, change: fn(edit State)) -> Text {
-  before = sample()
+fn broken_by(job: Job, change: fn(edit State)) -> Text { broken_in(sample(), job, change) }
+
+fn broken_in(before: State, job: Job, change: fn(edit State)) -> Text {
   var after = copy before, tx = saved_state.fake_tx("pat", Moment.epoch(), job.role)
   change(edit after)
   saved_state.run_rules(before, after, edit tx)
@@ -84,6 +87,39 @@ test "a new defect is open, and lies on its reel" {
   expect broken_by(:inspector, state => state.defects.put("new", corner)) == ""
   to_the_corner = Defect { ..defect, width_mm: 95, length_mm: 995 }
   expect broken_by(:inspector, state => state.defects.put("new", to_the_corner)) == ""
+}
+
+// Adds two defects in roll 1, which has been released from one of them.
+fn sample_with_holds() -> State {
+  var state = sample()
+  for id in ["holding", "lifted"] { state.defects.put(id, Defect { ..defect, reel: "CUT" }) }
+  state.releases.put(("1", "lifted"), release)
+  state
+}
+
+test "a release is never rewritten" {
+  (rule, before) = ("a release is never rewritten", sample_with_holds())
+  expect broken_in(before, :inspector, state => state.releases.remove(("1", "lifted"))) == rule
+  expect broken_in(before, :inspector, state => state.releases.put(("1", "lifted"), Release {
+    ..release,
+    reason: "fine",
+  })) == rule
+}
+
+test "a release is of an uncut roll that its defect held" {
+  (roll_id, defect_id) =
+    each(("OLD", "holding"), ("missing", "holding"), ("1", "missing"), ("1", "open"))
+  expect broken_in(
+    sample_with_holds(),
+    :inspector,
+    state => state.releases.put((roll_id, defect_id), release),
+  ) == "a release is of an uncut roll that its defect held"
+}
+
+test "only an inspector releases a roll" {
+  job = each(Job.all)
+  expect broken_in(sample_with_holds(), job, state => state.releases.put(("1", "holding"), release))
+    == if job is :inspector { "" } else { "each change is made by someone whose job it is" }
 }
 
 fn mark_shipped(edit state: State) {
