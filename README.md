@@ -76,6 +76,7 @@ A defect runs from where it begins toward the reel's back edge and end, and all 
 | `GET /rolls` | All staff | Lists rolls, by any of `reel`, `status`, `is_held`, `held_by` (a defect's id) and `can_ship` |
 | `GET /reels`, `GET /reels/:id/defects` | All staff | Lists reels, or a reel's defects |
 | `GET /rolls/:id/defects` | All staff | Lists the defects that hold a roll. Each has an `overlap`, which is the part of it inside the roll |
+| `GET /defects/:id/releases` | All staff | Lists a defect's releases, even after it's cleared |
 | `GET /reels/:id`, `GET /rolls/:id`, `GET /defects/:id` | All staff | Shows one |
 | `GET /reels/:id/cut`, `GET /rolls/:id/cut` | All staff | Shows how it was cut |
 | `GET /healthz` | Anyone | Says whether the server is up, and staff can sign in |

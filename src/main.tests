@@ -40,6 +40,7 @@ test "each write is for one job, and every route needs a token" {
       "/reels/R-1/cut",
       "/reels/R-1/defects",
       "/defects/{defect}",
+      "/defects/{defect}/releases",
       "/rolls",
       "/rolls/{ids[0]}",
       "/rolls/{ids[0]}/cut",

@@ -15,7 +15,7 @@ test "every list takes just the parameters that README.md gives it" (other: Text
     roll = four_rolls("A")[0]
     defect = flag("A", 10, 0).text_at("id")
     paths = lists(["A", roll, defect])
-    expect paths.size >= 4
+    expect paths.size >= 5
 
     paging = [("from", ""), ("limit", "1")]
     filters = [

@@ -1,12 +1,14 @@
 // The routes that release one roll from one defect.
 import json { Json }
-import server/http { Created, Reply, Request, Response }
+import server/http { Created, Reply, Request, Response, SignedIn }
 import server/verbs { Verbs }
 import ./access { Inspector }
+import ./paging { Page, PageQuery }
 import ./state { database, Release, Stamp, State }
 
 pub fn add_routes(edit router: http.Router<Text>) {
   router.write("POST /defects/:id/releases", release_roll)
+  router.read("GET /defects/:id/releases", list)
 }
 
 data ReleaseView is Json { defect: Text, roll: Text, reason: Text, released: Stamp }
@@ -27,5 +29,15 @@ fn release_roll(inspector: Inspector, request: Request, id: Str, new: NewRelease
     state.release_roll(edit tx, id, new.roll, new.reason)
     saved = state.releases.get((new.roll, id)) else panic("it has just been saved")
     Created(view(new.roll, id, saved)).respond()
+  })
+}
+
+fn list(_: SignedIn<Text>, request: Request, id: Str, query: PageQuery) -> Page<ReleaseView> {
+  paging.check_names<PageQuery>(request)
+  database.read(request, state => {
+    _ = state.defect(id)  // An unknown defect gets 404.
+    rows = state.releases.all_by(it => it.defect).under(id)
+    page = rows.page(query.from, query.limit, ((roll, _), release) => some(view(roll, id, release)))
+    Page { items: page.items, next: page.next }
   })
 }

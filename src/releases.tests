@@ -1,4 +1,4 @@
-import server/scenarios
+import server/scenarios { move_clock }
 import ./mill {
   bad_field, clear, clerk, cut, flag, flag_patch, four_rolls, inspector, refusal, release, roll,
   roll_ids, section, ship, with_server,
@@ -69,5 +69,26 @@ test "a release is refused for the first reason that applies" {
     expect release(open, rolls[0], "🧻".repeat(200)).status() == 201
     expect refusal(release(open, rolls[0])) == "409 not_held"
     expect clear(open).status() == 200  // It held nothing, but it was still open.
+  })
+}
+
+test "a defect lists its releases oldest first, even if the clock is set back or it's cleared" {
+  with_server(() => {
+    rolls = four_rolls("R-1")
+    (defect, other) = (flag_all("R-1"), flag_all("R-1"))
+    _ = release(other, rolls[1])
+    var saved = List<Text>()
+    for index in [3, 0, 2] {
+      saved.push(release(defect, rolls[index], "reason {index}").body)
+      move_clock(-1h)
+    }
+
+    _ = clear(defect)
+    path = "/defects/{defect}/releases?limit=2"
+    first = clerk().get(path)
+    expect first.json_at("items") == "[{saved[0]},{saved[1]}]"
+    rest = clerk().get("{path}&from={first.text_at("next")}")
+    expect rest.json_at("items") == "[{saved[2]}]" and rest.json_at("next") == "null"
+    expect clerk().get("/defects/unknown/releases").status() == 404
   })
 }

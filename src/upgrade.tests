@@ -17,6 +17,7 @@ test "a defect that was saved as a point is 1 by 1, and holds the rolls that it 
     for index in 0..3 {
       expect listed.int_at("items.{index}.width_mm") == 1
       expect listed.int_at("items.{index}.length_mm") == 1
+      expect clerk().get("/defects/{defects[index]}/releases").json_at("items") == "[]"
     }
 
     rolls = roll_ids(clerk().get("/rolls"), "items")
