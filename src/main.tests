@@ -4,8 +4,8 @@ import server/access_test { Customer }
 import server/request_search
 import server/scenarios { Reply, anonymous, wait, write_file }
 import ./mill {
-  add_reel, clear, clerk, cut, flag, four_rolls, inspector, layout_json, planner, reel_json,
-  release_json, roll, roll_ids, section, ship, signed_in, with_server,
+  add_reel, clear, clerk, cut, flag, flag_patch, four_rolls, inspector, layout_json, planner,
+  reel_json, release, release_json, roll, roll_ids, section, ship, signed_in, with_server,
 }
 
 with scenarios
@@ -99,6 +99,24 @@ test "a roll that's shipped while it's being flagged either leaves first or stay
   })
 }
 
+test "when two inspectors release a roll as it's cut, its pieces are free only if one was first" {
+  with_server(() => {
+    id = four_rolls("R-1")[0]
+    defect = flag_patch("R-1", 10, 0, 40, 400).text_at("id")
+    replies = simulate(only: [], () => tasks.map_index(3, index => match index {
+      0 | 1 => signed_in(["ida", "ian"][index]).post("/defects/{defect}/releases", release_json(id))
+      else => cut("/rolls/{id}", [section(400, [roll(10), roll(30)])])
+    }))
+
+    accepted = replies[..2].filter(reply => reply.status() == 201).map(reply => reply.body)
+    expect accepted.size <= 1 and replies.count(reply => reply.status() == 409) == 2 - accepted.size
+    expect clerk().get("/defects/{defect}/releases").json_at("items") == "[{accepted.join("")}]"
+    for piece in roll_ids(replies[2]) {
+      expect ship(piece).status() == if accepted.is_empty() { 409 } else { 200 }
+    }
+  })
+}
+
 // Cuts the first roll in two, flags the second or ships the third, with a key for retrying.
 fn send_write(ids: [Text], index: Int) -> Reply {
   (client, path, body) = match index {
@@ -153,6 +171,28 @@ test "whatever fails, a confirmed reel or clearing is kept, and a roll ships onl
   })
 }
 
+test "whatever fails, a confirmed release is kept, a roll ships only after it, and a retry is safe" {
+  with_server(() => {
+    ids = four_rolls("R-1")
+    defect = flag_patch("R-1", 0, 0, 100, 1).text_at("id")
+    (path, retrying) =
+      ("/defects/{defect}/releases", inspector().with_header("idempotency-key", "key"))
+    replies = simulate(() => tasks.map_index(2, index => {
+      if index == 0 { retrying.post(path, release_json(ids[0])) } else { ship(ids[0]) }
+    }))
+
+    (listed, stored) = (clerk().get(path).json_at("items"), clerk().get("/rolls/{ids[0]}"))
+    if replies[0].end is :status(201) { expect listed == "[{replies[0].body}]" }
+    expect stored.json_at("is_held") == "{listed == "[]"}"
+    if listed == "[]" { expect stored.text_at("status") == "in_stock" }
+
+    again = retrying.post(path, release_json(ids[0]))
+    expect again.status() == 201 and clerk().get(path).json_at("items") == "[{again.body}]"
+    expect listed == "[]" or listed == "[{again.body}]"
+    expect ship(ids[1]).status() == 409
+  })
+}
+
 // Takes a reel through each step, so that the search has requests to start from.
 fn set_up(name: Str) -> Customer {
   reel = name.upper_ascii()
@@ -160,6 +200,7 @@ fn set_up(name: Str) -> Customer {
   _ = ship(roll_ids(cut("/rolls/{ids[0]}", [section(400, [roll(10), roll(30)])]))[0])
   _ = clear(flag(reel, 50, 0).text_at("id"))
   _ = flag(reel, 50, 400)
+  _ = release(flag_patch(reel, 40, 400, 20, 10).text_at("id"), ids[2])
   for spare in 1..=3 { _ = add_reel("{reel}-{spare}") }
   Customer { people: [planner(), inspector(), clerk()] }
 }

@@ -2,7 +2,9 @@
 // positions: a roll is a grid of named squares of paper, and a cut turns the grid and slices it.
 import json
 import server/scenarios { kill, start }
-import ./mill { add_reel, clear, clerk, cut_from, flag, roll_ids, section, ship, with_server }
+import ./mill {
+  add_reel, clear, clerk, cut_from, flag, refusal, release, roll_ids, section, ship, with_server,
+}
 import ./slitting
 
 const side = 6
@@ -21,6 +23,7 @@ type Step =
   | flag(reel: ReelIndex, across: Small, along: Small)
   | flag_patch(reel: ReelIndex, across: Small, along: Small, width: Side, length: Side)
   | clear(pick: u8)
+  | release(flaw: u8, roll: u8)
   | ship(pick: u8)
   | crash
 
@@ -40,9 +43,17 @@ data Sheet {
   is_roll: Bool,
   rows: List<List<Text>>,
   status: Text = "in_stock",
+  released_from: List<Text> = [],
 }
 
-data Flaw { id: Text, reel: Text, squares: List<Text>, is_open: Bool = true }
+data Flaw {
+  id: Text,
+  reel: Text,
+  squares: List<Text>,
+  is_open: Bool = true,
+  releases: List<Text> = [],
+}
+
 data Model { sheets: List<Sheet> = [], flaws: List<Flaw> = [] }
 
 fn square(reel: Str, across: Int, along: Int) -> Text { "{reel} {across} {along}" }
@@ -79,7 +90,7 @@ fn Model.held_by(self, sheet: Sheet) -> List<Text> {
   holding = @flaws.filter(
     flaw => flaw.is_open and sheet.rows.any(row => row.any(name => flaw.squares.has(name)))
   )
-  holding.map(flaw => flaw.id)
+  holding.map(flaw => flaw.id).filter(id => not sheet.released_from.has(id))
 }
 
 fn Model.can_ship(self, sheet: Sheet) -> Bool {
@@ -120,7 +131,13 @@ fn Model.cut(edit self, index: Int, knives: Knives) {
 
   @sheets[index].status = "cut"
   for at, id in ids {
-    @sheets.push(Sheet { path: "/rolls/{id}", reel: sheet.reel, is_roll: true, rows: grids[at] })
+    @sheets.push(Sheet {
+      path: "/rolls/{id}",
+      reel: sheet.reel,
+      is_roll: true,
+      rows: grids[at],
+      released_from: sheet.released_from,
+    })
   }
 }
 
@@ -133,6 +150,26 @@ fn Model.flag_patch(edit self, index: ReelIndex, across: Int, along: Int, width:
   reply = mill.flag_patch(reel, across, along, width, length)
   expect reply.status() == if is_on_reel { 201 } else { 422 }
   if is_on_reel { @flaws.push(Flaw { id: reply.text_at("id"), reel, squares }) }
+}
+
+fn Model.release(edit self, flaw_pick: u8, roll_pick: u8) {
+  if @flaws.is_empty() or @sheets.size == reels.size { return }
+  flaw_at = Int(flaw_pick) % @flaws.size
+  roll_at = reels.size + Int(roll_pick) % (@sheets.size - reels.size)
+  (flaw, sheet) = (copy @flaws[flaw_at], copy @sheets[roll_at])
+  roll_id = sheet.path.trim_prefix("/rolls/")
+  reply = release(flaw.id, roll_id)
+  if not flaw.is_open {
+    expect refusal(reply) == "409 already_cleared"
+  } else if sheet.status == "cut" {
+    expect refusal(reply) == "409 already_cut"
+  } else if not @held_by(sheet).has(flaw.id) {
+    expect refusal(reply) == "409 not_held"
+  } else {
+    expect reply.status() == 201
+    @sheets[roll_at].released_from.push(flaw.id)
+    @flaws[flaw_at].releases.push(roll_id)
+  }
 }
 
 fn Model.take_step(edit self, step: Step) {
@@ -149,6 +186,7 @@ fn Model.take_step(edit self, step: Step) {
       expect clear(flaw.id).status() == if flaw.is_open { 200 } else { 409 }
       flaw.is_open = false
     }
+    :release(flaw, roll) => @release(flaw, roll)
     :ship(pick) => {
       index = Int(pick) % @sheets.size
       if not @sheets[index].is_roll { return }
@@ -244,6 +282,12 @@ fn Model.expect_same_defects(self, limit: Int) {
     expect_pages("/reels/{reel}/defects?", limit, ids)
   }
 
+  for flaw in @flaws {
+    listed = clerk().get("/defects/{flaw.id}/releases")
+    expect List.filled_by(listed.int_at("items.size"), at => listed.text_at("items.{at}.roll"))
+      == flaw.releases
+  }
+
   for sheet in @sheets.filter(sheet => sheet.is_roll) {
     ids = @held_by(sheet)
     expect_pages("{sheet.path}/defects?", limit, ids)
@@ -286,6 +330,40 @@ test "the server agrees with a grid of paper squares" (
   })
 }
 
+// It picks one of the newest rolls, which may be released before it's cut.
+data Round { roll: Small, released_from: Small?, knives: Knives, then: Step }
+type Rounds = List<Round> where it.size <= 8
+
+// Work that's drawn freely seldom cuts a roll that it has released, so this does it in most rounds.
+test "the server agrees with the grid when rolls are released and cut again" (
+  first: Knives,
+  rounds: Rounds,
+) with scenarios {
+  set_time_limit(120s)
+  with_server(() => {
+    var model = register_reels()
+    for inset in 0..3 { model.flag_patch(0, inset, 0, side - inset, side - inset) }
+    model.cut(0, Knives { ..first, trim: 0 })
+    for round in rounds {
+      roll_count = model.sheets.size - reels.size
+      pick = roll_count - 1 - round.roll % roll_count
+      if round.released_from is some(flaw) { model.release(u8(flaw), u8(pick)) }
+      model.cut(reels.size + pick, round.knives)
+      model.take_step(round.then)
+      model.expect_same_rolls()
+    }
+
+    for pick in 0..model.flaws.size {
+      model.expect_same_search(
+        Filters { reel: none, status: none, is_held: none, can_ship: none, held_by: u8(pick) },
+        3,
+      )
+    }
+
+    model.expect_same_defects(2)
+  })
+}
+
 // Both reels get rolls of each status, held and free, and the two reels' rolls alternate in age.
 fn busy_mill() -> Model {
   var model = register_reels()
@@ -306,6 +384,11 @@ fn busy_mill() -> Model {
   }
 
   model.cut(2 + 4, Knives { along: 0b1, across: 0, trim: 0 })
+
+  // A band crosses reel B's last three rolls. One is released, and so is another that's then cut.
+  model.flag_patch(1, 3, 2, 3, 2)
+  for roll in [side + 3, side + 5] { model.release(8, u8(roll)) }
+  model.cut(2 + side + 5, Knives { along: 0b100, across: 0, trim: 0 })
   model
 }
 
@@ -318,7 +401,7 @@ test "every combination of filters agrees with the grid, page by page" with scen
     model.expect_same_defects(3)
 
     either: List<Bool?> = [none, true, false]
-    picks: List<u8?> = [none, 0, 1, 2, 3, 6]
+    picks: List<u8?> = [none, 0, 1, 2, 3, 6, 8]
     reel_choices: List<ReelIndex?> = [none, 0, 1]
     statuses: List<Status?> = [none, :in_stock, :cut, :shipped]
     for reel in reel_choices {
