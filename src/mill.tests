@@ -92,6 +92,10 @@ pub fn flag_patch(reel: Str, across: Int, along: Int, width: Int, length: Int) -
     .post("/reels/{reel}/defects", begins.put("width_mm", width).put("length_mm", length).finish())
 }
 
+pub fn held_rolls(defect: Str) -> List<Text> {
+  roll_ids(clerk().get("/rolls?held_by={defect}"), "items")
+}
+
 // Each defect that holds a roll, and its overlap, as in "ID 10-50 0-400".
 pub fn overlaps(roll_id: Str) -> List<Text> {
   listed = clerk().get("/rolls/{roll_id}/defects")

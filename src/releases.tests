@@ -1,14 +1,10 @@
 import server/scenarios { move_clock }
 import ./mill {
-  bad_field, clear, clerk, cut, flag, flag_patch, four_rolls, inspector, refusal, release, roll,
-  roll_ids, section, ship, with_server,
+  bad_field, clear, clerk, cut, flag, flag_patch, four_rolls, held_rolls, inspector, refusal,
+  release, roll, roll_ids, section, ship, with_server,
 }
 
 with scenarios
-
-fn held_rolls(defect: Str) -> List<Text> {
-  roll_ids(clerk().get("/rolls?held_by={defect}"), "items")
-}
 
 fn flag_all(reel: Str) -> Text { flag_patch(reel, 0, 0, 100, 1000).text_at("id") }
 
@@ -31,7 +27,7 @@ test "a release frees one roll from one defect" {
 test "a release reaches every later generation and no earlier one, even of the same paper" {
   released_at = each(0..4)
   with_server(() => {
-    var line = [four_rolls("R-1")[0]].map(id => id)
+    var line: List<Text> = [four_rolls("R-1")[0]]
     defect = flag("R-1", 10, 0).text_at("id")
     for generation in 0..4 {
       if generation == released_at { expect release(defect, line[generation]).status() == 201 }
