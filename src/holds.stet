@@ -108,10 +108,10 @@ pub fn Holds.on(edit self, id: Text, roll: Roll, limit: Size) -> Holders {
   released = found.released(state, id, roll)
   var count = 0, oldest = List<Text>()
   for place, defect in found.open {
-    if roll.area.overlaps(defect.area) and not released.has(place) {
-      if count < limit { oldest.push(defect.id) }
-      count += 1
-    }
+    if not roll.area.overlaps(defect.area) { continue }
+    is_holding = not released.has(place)
+    if count < limit and is_holding { oldest.push(defect.id) }
+    count += Int(is_holding)
   }
 
   Holders { count, oldest }

@@ -52,7 +52,7 @@ pub fn Area.is_filled_by(self, pieces: [Area]) -> Bool {
 }
 
 fn Span.encloses(self, other: Span) -> Bool { @from <= other.from and other.to <= @to }
-fn Span.overlaps(self, other: Span) -> Bool { @from < other.to and other.from < @to }
+fn Span.overlaps(self, other: Span) -> Bool { max(@from, other.from) < min(@to, other.to) }
 
 // Whether they share a position. Areas that only border each other don't.
 pub fn Area.overlaps(self, other: Area) -> Bool {
