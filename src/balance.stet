@@ -69,6 +69,30 @@ spec fn State.is_balanced(self) -> Bool {
 
 pub proof fn a_new_register_is_balanced() { claim State {}.is_balanced() }
 
+spec fn State.was_cut_around(self, id: Text, position: Position) -> Bool {
+  @rolls.row(id) is some(roll) and roll.fate is :cut(_) and roll.area.contains(position)
+}
+
+// A release passes to the rolls that descend from its own, so this is why it never frees paper
+// that the inspector didn't pass, however often that's cut again.
+pub proof fn descendants_lie_inside(state: State, id: Text, earlier: Text, position: Position) {
+  claim if state.is_balanced()
+      and state.rolls.row(id) is some(roll)
+      and roll.area.contains(position)
+      and holds.descends(state, roll.source.roll, earlier) {
+    state.was_cut_around(earlier, position)
+  }
+
+  if state.is_balanced() and state.rolls.row(id) is some(roll) and roll.area.contains(position) {
+    prove every generations: holds.Generations {
+      holds.forebear(state, roll.source.roll, generations.count) != earlier
+        or state.was_cut_around(earlier, position)
+    } by {
+      forebear_was_cut_around(state, id, roll, position, earlier, generations.count)
+    }
+  }
+}
+
 // The area of a reel or a roll and how it was cut, or none if it hasn't been.
 fn State.find_cut(self, source: Source) -> (Area, Cut)? {
   claim result == @saved_cut(source)

@@ -1,7 +1,9 @@
 // Which defects hold a roll. Holds aren't stored. They're worked out from where the roll and the
 // defects lie on the parent reel, and from the releases of the roll and of those it was cut from.
+part proofs/holds
+
 import bitset { BitSet }
-import ./paper { Area }
+import ./paper { Area, Position }
 import ./state { Defect, Roll, State }
 
 // The rule for a hold.
@@ -27,7 +29,8 @@ spec fn is_released(state: State, id: Text, roll: Roll, defect_id: Text) -> Bool
 }
 
 // Whether a roll that's cut from `parent` is released from the defect by an earlier generation.
-spec fn inherits_release(state: State, parent: Text?, defect_id: Text) -> Bool {
+pub spec fn inherits_release(state: State, parent: Text?, defect_id: Text) -> Bool {
+  opaque
   any id: Text {
     descends(state, parent, id) and state.releases.row((id, defect_id)) is not none
   }
@@ -35,8 +38,12 @@ spec fn inherits_release(state: State, parent: Text?, defect_id: Text) -> Bool {
 
 // Whether a roll that's cut from `parent` comes from roll `id`, in any generation.
 pub spec fn descends(state: State, parent: Text?, id: Text) -> Bool {
-  any generations: Int { forebear(state, parent, generations) == id }
+  opaque
+  any generations: Generations { forebear(state, parent, generations.count) == id }
 }
+
+// Unlike an Int, this has no limit.
+pub spec data Generations { count: Int }
 
 // The roll that many generations before `parent`.
 pub spec fn forebear(state: State, parent: Text?, generations: Int) -> Text? {
@@ -62,14 +69,21 @@ pub fn has_hold(state: State, id: Text, roll: Roll, defect_id: Text) -> Bool {
 
   var next = roll.source.roll
   while next is some(earlier) {
+    invariant inherits_release(state, next, defect_id)
+      == inherits_release(state, roll.source.roll, defect_id)
+
+    proof inheritance_unfolds(state, next)
     if state.releases.has((earlier, defect_id)) { return false }
     next = parent_of(state, earlier)
   }
 
+  proof inheritance_unfolds(state, next)
   true
 }
 
 fn parent_of(state: State, id: Text) -> Text? {
+  claim result == state.rolls.row(id)?.source.roll
+
   roll = state.rolls.get(id) else panic("a roll that was cut stays in the register")
   roll.source.roll
 }
@@ -90,7 +104,9 @@ data ReelDefects { open: List<OpenDefect>, passed_on: Map<Text, BitSet> = Map() 
 // Finds the holds on many rolls, and reads each reel's defects and each parent's releases only
 // once.
 pub type Holds { pub readonly state: read State, by_reel: Map<Text, ReelDefects> }
-  claim every reel, found in @by_reel { are_open_defects(@state, reel, found.open) }
+  claim every reel, found in @by_reel {
+    are_open_defects(@state, reel, found.open) and found.is_true_to(@state)
+  }
 
 pub fn Holds.new(state: State) -> Holds { Holds { state, by_reel: Map() } }
 
@@ -108,12 +124,16 @@ pub fn Holds.on(edit self, id: Text, roll: Roll, limit: Size) -> Holders {
   released = found.released(state, id, roll)
   var count = 0, oldest = List<Text>()
   for place, defect in found.open {
+    invariant count == holders_among(state, id, roll, found.open[..place]).size
+    invariant oldest == holders_among(state, id, roll, found.open[..place]).first_items(limit)
+
     if not roll.area.overlaps(defect.area) { continue }
     is_holding = not released.has(place)
     if count < limit and is_holding { oldest.push(defect.id) }
     count += Int(is_holding)
   }
 
+  proof all_holders_are_open(state, id, roll, found.open)
   Holders { count, oldest }
 }
 
@@ -136,6 +156,12 @@ fn Holds.of_reel(edit self, reel: Text) -> edit ReelDefects {
 
 // The places of the defects that a roll is released from, itself or by an earlier generation.
 fn ReelDefects.released(edit self, state: State, id: Text, roll: Roll) -> BitSet {
+  proved require is_oldest_first(@open) and @is_true_to(state)
+  claim @is_true_to(state) and @open == old @open
+  claim every place, defect in @open {
+    result.has(place) == is_released(state, id, roll, defect.id)
+  }
+
   if @open.is_empty() { return BitSet() }
   var places = @inherited(state, roll.source.roll)
   add_releases(edit places, state, @open, id)
@@ -144,14 +170,30 @@ fn ReelDefects.released(edit self, state: State, id: Text, roll: Roll) -> BitSet
 
 // Goes up the generations to the reel, or to a roll that it has met before, and then back down.
 fn ReelDefects.inherited(edit self, state: State, parent: Text?) -> BitSet {
+  proved require is_oldest_first(@open) and @is_true_to(state)
+  claim @is_true_to(state) and @open == old @open
+  claim are_inherited(result, state, @open, parent)
+
   var unmet = List<Text>(), next = parent
   while next is some(id) and not @passed_on.has(id) {
+    invariant is_line(state, parent, unmet, next)
+
     unmet.push(id)
     next = parent_of(state, id)
   }
 
   var places = if next is some(id) { copy @passed_on[id] } else { BitSet() }
-  for id in reverse unmet {
+  proof inheritance_unfolds(state, none)
+  for at, id in reverse unmet {
+    invariant @is_true_to(state) and @open == old @open
+    invariant are_inherited(
+      places,
+      state,
+      @open,
+      if at < unmet.size { some(unmet[at]) } else { next },
+    )
+
+    proof inheritance_unfolds(state, id)
     add_releases(edit places, state, @open, id)
     @passed_on[id] = places
   }
@@ -161,12 +203,27 @@ fn ReelDefects.inherited(edit self, state: State, parent: Text?) -> BitSet {
 
 // Adds the places in `open` of the defects that this very roll was released from.
 fn add_releases(edit places: BitSet, state: State, open: [OpenDefect], id: Text) {
-  for (_, defect_id) in state.releases.all().under(id).keys() {
+  proved require is_oldest_first(open)
+  claim every place, defect in open {
+    places.has(place)
+      == ((old places).has(place) or state.releases.row((id, defect.id)) is not none)
+  }
+
+  keys = state.releases.all().under(id).keys()
+  for done, (_, defect_id) in keys {
+    invariant every place, defect in open {
+      places.has(place) == ((old places).has(place) or keys[..done].has((id, defect.id)))
+    }
+
     if place_of(open, defect_id) is some(place) { places.add(place) }
   }
 }
 
 fn place_of(open: [OpenDefect], defect_id: Str) -> Size? {
+  proved require is_oldest_first(open)
+  claim every place, defect in open { (result == place) == (defect.id == defect_id) }
+  claim result is not some(place) or place < open.size
+
   place = open.partition_point(defect => defect.id < defect_id)
   if place < open.size and open[place].id == defect_id { place } else { none }
 }
@@ -176,18 +233,4 @@ fn open_defects(state: State, reel: Text) -> List<OpenDefect> {
 
   rows = state.defects.all_with_key(it => it.open, reel).to_list()
   rows.map(((id, defect)) => OpenDefect { id, area: defect.area() })
-}
-
-spec fn are_open_defects(state: State, reel: Text, found: [OpenDefect]) -> Bool {
-  (every entry in found {
-    state.defects.row(entry.id) is some(defect)
-      and defect.reel == reel
-      and defect.cleared is none
-      and defect.area() == entry.area
-  })
-    and every id: Text {
-      if state.defects.row(id) is some(defect) and defect.reel == reel and defect.cleared is none {
-        any entry in found { entry.id == id }
-      }
-    }
 }

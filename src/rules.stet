@@ -75,6 +75,7 @@ pub State is saved_state.Stored {
     if not tx.skips_proof {
       proved require if before.is_balanced() { after.is_balanced() }
       proved require if before.is_balanced() { adds_up }
+      proved require if before.has_no_stray_release() { after.has_no_stray_release() }
     }
 
     by_right_job = reels.all_changes(before.reels, (_, _, _) => tx.role == Job.planner.role)

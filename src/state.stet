@@ -187,6 +187,7 @@ pub fn State.cut_reel(edit self, edit tx: Tx, id: Str, layout: Layout) {
 
   // Nothing else changes, so a cut can't release a hold or use up another roll.
   claim @reels.differs_only_at(old @reels, id) and identical(@defects, old @defects)
+  claim identical(@releases, old @releases)
   claim every other: Text { @keeps_roll(old self, other) }
   claim if succeeds and (old self).is_balanced() { @is_balanced() }
 
@@ -214,6 +215,7 @@ pub fn State.cut_roll(edit self, edit tx: Tx, id: Str, layout: Layout) {
 
   // Nothing else changes.
   claim identical(@reels, old @reels) and identical(@defects, old @defects)
+  claim identical(@releases, old @releases)
   claim every other: Text { other == id or @keeps_roll(old self, other) }
   claim if succeeds and (old self).is_balanced() { @is_balanced() }
 
@@ -304,6 +306,15 @@ fn State.add_roll(edit self, id: Text, roll: Roll) {
   @rolls.insert(id, roll)
 }
 
+// `State.rules` has every change prove that it keeps this true, so a new defect has no releases.
+spec fn State.has_no_stray_release(self) -> Bool {
+  every roll_id: Text, defect_id: Text {
+    @releases.row((roll_id, defect_id)) is none or @defects.row(defect_id) is not none
+  }
+}
+
+pub proof fn a_new_register_has_no_stray_release() { claim State {}.has_no_stray_release() }
+
 // Returns the new defect's id.
 pub fn State.flag_defect(
   edit self,
@@ -335,7 +346,7 @@ pub fn State.flag_defect(
   }
 
   // It holds every roll of the reel that shares a position with it, even one that's yet to be cut.
-  claim if succeeds {
+  claim if succeeds and (old self).has_no_stray_release() {
     every roll_id: Text, roll: Roll {
       holds.is_held_by(self, roll_id, roll, result)
         == (roll.source.reel == reel_id and any shared: Position {
@@ -374,6 +385,16 @@ pub fn State.flag_defect(
     flagged: stamp(tx),
   })
 
+  prove every area: Area {
+    holds.shares_position(@defect(id), area) == any shared: Position {
+      area.contains(shared)
+        and 0 <= shared.across - position.across < width_mm
+        and 0 <= shared.along - position.along < length_mm
+    }
+  } by {
+    holds.sharing_is_having_a_position(@defect(id), area)
+  }
+
   id
 }
 
@@ -410,6 +431,25 @@ pub fn State.release_roll(edit self, edit tx: Tx, defect_id: Str, roll_id: Str, 
       and saved.released.by == old tx.user_id
   }
 
+  // It lifts that defect's hold on that roll and on whatever comes from it, and no other hold.
+  claim if succeeds {
+    every id: Text, roll: Roll, other: Text {
+      holds.is_held_by(self, id, roll, other)
+        == (holds.is_held_by(old self, id, roll, other)
+          and not (other == defect_id
+            and (id == roll_id or holds.descends(old self, roll.source.roll, roll_id))))
+    }
+  }
+
+  // The harm would be to free a roll that nobody passed, such as its parent or a neighbor.
+  claim if succeeds and (old self).is_balanced() {
+    every id: Text, other: Text {
+      if @rolls.row(id) is some(roll) and holds.is_held_by(old self, id, roll, other) {
+        holds.is_held_by(self, id, roll, other) or (id == roll_id and other == defect_id)
+      }
+    }
+  }
+
   // Nothing else changes, so the defect stays open.
   claim @releases.differs_only_at(old @releases, (roll_id, defect_id))
   claim identical(self, State { ..old self, releases: @releases })
@@ -426,6 +466,9 @@ pub fn State.release_roll(edit self, edit tx: Tx, defect_id: Str, roll_id: Str, 
     reason,
     released: stamp(tx),
   })
+
+  proof holds.descent_stays(old self, self)
+  proof only_cut_rolls_have_descendants(old self, roll_id)
 }
 
 pub fn State.ship_roll(edit self, tx: Tx, id: Str) {
@@ -436,6 +479,10 @@ pub fn State.ship_roll(edit self, tx: Tx, id: Str) {
       and every defect_id: Text { not holds.is_held_by(old self, id, was, defect_id) })
 
   claim if succeeds { @rolls.row(id)?.fate is some(:shipped(_)) }
+  claim if succeeds {
+    every defect_id: Text { not holds.is_held_by(self, id, @roll(id), defect_id) }
+  }
+
   claim @rolls.differs_only_at(old @rolls, id)
   claim if succeeds and (old self).is_balanced() { @is_balanced() }
 
@@ -448,4 +495,5 @@ pub fn State.ship_roll(edit self, tx: Tx, id: Str) {
   roll.fate = :shipped(stamp(tx))
   @rolls.put(id, roll)
   proof accounts_stay(old self, self)
+  proof holds.holds_stay(old self, self)
 }

@@ -96,3 +96,62 @@ proof fn accounts_stay(before: State, after: State) {
     every reel_id: Text { after.accounts_for(reel_id) }
   }
 }
+
+proof fn parent_was_cut_around(state: State, id: Text, roll: Roll, position: Position) {
+  require state.is_balanced(),
+    identical(state.rolls.row(id), some(roll)),
+    roll.area.contains(position)
+  claim if roll.source.roll is some(parent) { state.was_cut_around(parent, position) }
+
+  prove state.adds_up(roll.source)
+  prove state.rolls_at(roll.source, position) > 0
+}
+
+proof fn forebear_was_cut_around(
+  state: State,
+  id: Text,
+  roll: Roll,
+  position: Position,
+  earlier: Text,
+  generations: Int,
+) {
+  require state.is_balanced(),
+    identical(state.rolls.row(id), some(roll)),
+    roll.area.contains(position)
+  decreases max(generations, 0)
+  claim if holds.forebear(state, roll.source.roll, generations) == earlier {
+    state.was_cut_around(earlier, position)
+  }
+
+  parent_was_cut_around(state, id, roll, position)
+  if generations > 0
+      and roll.source.roll is some(parent_id)
+      and state.rolls.row(parent_id) is some(parent) {
+    forebear_was_cut_around(state, parent_id, parent, position, earlier, generations - 1)
+  }
+}
+
+proof fn only_cut_rolls_have_descendants(state: State, earlier: Text) {
+  claim if state.is_balanced() {
+    every id: Text {
+      if state.rolls.row(id) is some(roll) and holds.descends(state, roll.source.roll, earlier) {
+        state.rolls.row(earlier)?.fate is some(:cut(_))
+      }
+    }
+  }
+
+  prove every id: Text {
+    if state.is_balanced()
+        and state.rolls.row(id) is some(roll)
+        and holds.descends(state, roll.source.roll, earlier) {
+      state.rolls.row(earlier)?.fate is some(:cut(_))
+    }
+  } by {
+    if state.rolls.row(id) is some(roll) {
+      descendants_lie_inside(state, id, earlier, Position {
+        across: roll.area.across.from,
+        along: roll.area.along.from,
+      })
+    }
+  }
+}
