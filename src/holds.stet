@@ -69,15 +69,11 @@ pub fn has_hold(state: State, id: Text, roll: Roll, defect_id: Text) -> Bool {
 
   var next = roll.source.roll
   while next is some(earlier) {
-    invariant inherits_release(state, next, defect_id)
-      == inherits_release(state, roll.source.roll, defect_id)
-
     proof inheritance_unfolds(state, next)
     if state.releases.has((earlier, defect_id)) { return false }
     next = parent_of(state, earlier)
   }
 
-  proof inheritance_unfolds(state, next)
   true
 }
 
@@ -183,9 +179,7 @@ fn ReelDefects.inherited(edit self, state: State, parent: Text?) -> BitSet {
   }
 
   var places = if next is some(id) { copy @passed_on[id] } else { BitSet() }
-  proof inheritance_unfolds(state, none)
   for at, id in reverse unmet {
-    invariant @is_true_to(state) and @open == old @open
     invariant are_inherited(
       places,
       state,

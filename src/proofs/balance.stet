@@ -1,4 +1,4 @@
-// Why a cut keeps the register balanced.
+// Why a cut keeps the register balanced, and why a roll then lies inside those that it came from.
 part of state
 
 // Since `before`, `source` has gained rolls that fill all of `area` but the trim, and no other
@@ -102,9 +102,6 @@ proof fn parent_was_cut_around(state: State, id: Text, roll: Roll, position: Pos
     identical(state.rolls.row(id), some(roll)),
     roll.area.contains(position)
   claim if roll.source.roll is some(parent) { state.was_cut_around(parent, position) }
-
-  prove state.adds_up(roll.source)
-  prove state.rolls_at(roll.source, position) > 0
 }
 
 proof fn forebear_was_cut_around(

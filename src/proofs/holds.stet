@@ -56,12 +56,12 @@ proof fn all_holders_are_open(state: State, id: Text, roll: Roll, open: [OpenDef
   )
 }
 
-pub proof fn descent_unfolds(state: State, parent: Text?, other: Text) {
+// Descent goes one generation at a time.
+proof fn descent_unfolds(state: State, parent: Text?, other: Text) {
   claim descends(state, parent, other)
     == (parent is some(id)
       and (id == other or descends(state, state.rolls.row(id)?.source.roll, other)))
 
-  descends_after(state, parent, other, 0)
   if parent is some(id) {
     above = state.rolls.row(id)?.source.roll
     prove every generations: Generations {
@@ -69,22 +69,11 @@ pub proof fn descent_unfolds(state: State, parent: Text?, other: Text) {
     } by {
       descends_after(state, parent, other, max(generations.count, 0) + 1)
     }
-
-    prove every generations: Generations {
-      if forebear(state, parent, generations.count) == other {
-        id == other or descends(state, above, other)
-      }
-    } by {
-      descends_after(state, above, other, generations.count - 1)
-    }
   }
 }
 
 proof fn descends_after(state: State, parent: Text?, id: Text, count: Int) {
   claim if forebear(state, parent, count) == id { descends(state, parent, id) }
-
-  generations = Generations { count }
-  prove forebear(state, parent, generations.count) == forebear(state, parent, count)
 }
 
 proof fn inheritance_unfolds(state: State, parent: Text?) {
@@ -104,6 +93,7 @@ proof fn inheritance_unfolds(state: State, parent: Text?) {
   }
 }
 
+// A change that gives no roll another parent leaves each roll's descent as it was.
 pub spec fn has_same_parents(before: State, after: State) -> Bool {
   every id: Text {
     before.rolls.row(id)?.source.roll == after.rolls.row(id)?.source.roll
@@ -149,6 +139,7 @@ pub proof fn sharing_is_having_a_position(defect: Defect, area: Area) {
       and 0 <= shared.along - defect.position.along < defect.length_mm
   }
 
+  // If they share any position, they share this one.
   corner = Position {
     across: max(defect.position.across, area.across.from),
     along: max(defect.position.along, area.along.from),
