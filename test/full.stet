@@ -11,11 +11,20 @@ data Strip { kind: Text = "roll", width_mm: Int = 1, customer: Text }
 data Section { length_mm: Int = 1, strips: List<Strip> }
 data Layout is Json { sections: List<Section> }
 data Reel is Json { id: Text, width_mm: Int = roll_count, length_mm: Int = 1 }
-data NewDefect is Json { across_mm: Int, along_mm: Int = 0, description: Text = "hole" }
+
+data NewDefect is Json {
+  across_mm: Int,
+  along_mm: Int = 0,
+  width_mm: Int = 1,
+  length_mm: Int = 1,
+  description: Text = "hole",
+}
+
+data NewRelease is Json { roll: Text, reason: Text = "sound" }
 data Row { id: Text }
 data Cut is Json { rolls: List<Row> }
 data Defect is Json { id: Text, description: Text }
-data Roll is Json { hold_count: Int }
+data Roll is Json { held_by: List<Text>, hold_count: Int }
 
 fn start() -> exec.Child {
   program = settings.program("PROGRAM") else panic("PROGRAM isn't set")
@@ -100,6 +109,10 @@ fn flag_until_shortened(inspector: web.Client, clerk: web.Client, roll: Row) {
 
 const longest_reel_id = "W".repeat(40)
 
+// On this reel, a patch's four measurements take the most room.
+const largest_reel = Reel { id: "X".repeat(40), width_mm: 1_000_000_000, length_mm: 1_000_000_000 }
+const half = 500_000_000
+
 // A flag's size also depends on who sends it and on its key, and JSON writes the last of these
 // characters in 6 bytes.
 const inspectors = ["inspector", "inspector-with-the-longest-name"]
@@ -110,16 +123,31 @@ const description_sizes = [0, 30, 31, 200, 500, 1000]
 // Flags in each of those ways in turn, and ships after each flag, until a flag is refused.
 fn flag_until_refused(clerk: web.Client, take free_rolls: List<Row>) {
   senders = inspectors.map(name => client(name))
-  var count = 0, was_refused = false
+  var count = 0, was_refused = false, is_patch = false
   loop {
+    is_patch = not is_patch
     for size in description_sizes {
       for character in characters {
         for key_size in key_sizes {
           for inspector in senders {
             count += 1
             key = if key_size == 0 { none } else { some("{count}".pad_end(key_size, 'k')) }
-            sent = NewDefect { across_mm: count % roll_count, description: character.repeat(size) }
-            flagged = post(inspector, "/reels/{longest_reel_id}/defects", json.encode(sent), key)
+            point = NewDefect { across_mm: count % roll_count, description: character.repeat(size) }
+            patch = NewDefect {
+              ..point,
+              across_mm: half,
+              along_mm: half,
+              width_mm: half,
+              length_mm: half,
+            }
+
+            (reel, sent) = if is_patch {
+              (largest_reel.id, patch)
+            } else {
+              (longest_reel_id, point)
+            }
+
+            flagged = post(inspector, "/reels/{reel}/defects", json.encode(sent), key)
             has_shipped = ship_one(clerk, edit free_rolls, was_refused)
             if not has_shipped { was_refused = true }
             if flagged.status != 201 {
@@ -169,6 +197,7 @@ fn main() {
   layout = json.encode(Layout { sections: [Section { strips }] })
   rolls = cut_reel(planner, "FIRST", layout)
   _ = cut_reel(planner, longest_reel_id, layout)
+  _ = planner.post("/reels", :json(json.encode(largest_reel)))
   free_rolls = List.filled_by(20, index => cut_reel(planner, "FREE-{index}", layout)).join([])
   described = cut_reel(planner, "LONG", layout)[0]
   ensure(
@@ -192,6 +221,14 @@ fn main() {
       "a defect holds its roll, but flagging got {flagged} and shipping {shipped}",
     )
   }
+
+  defect = clerk.get_json<Roll>("/rolls/{rolls[0].id}").held_by[0]
+  ensure(
+    status_of(inspector, "/defects/{defect}/releases", json.encode(NewRelease {
+      roll: rolls[0].id,
+    })) == 507,
+    "a release can't use the room that's kept for flags",
+  )
 
   flag_until_refused(clerk, free_rolls)
   ensure(exec.stop(server, :term, 10s) is :exited(0), "the server stops cleanly")
