@@ -8,7 +8,7 @@ import ./access { Inspector }
 import ./holds { Holds }
 import ./paging { Page, PageQuery }
 import ./paper { Extent, Offset, Position, Span }
-import ./state { database, max_open_defects, Defect, Roll, Stamp, State }
+import ./state { database, Defect, Roll, Stamp, State }
 
 pub fn add_routes(edit router: http.Router<Text>) {
   router.write("POST /reels/:id/defects", flag_defect)
@@ -156,7 +156,7 @@ fn list_holding(_: SignedIn<Text>, request: Request, id: Str, query: PageQuery) 
   database.read(request, state => {
     roll = state.roll(id)
     var finder = Holds(state)
-    holding = Set.of(finder.on(id, roll, limit: max_open_defects).oldest)
+    holding = Set.of(finder.on(id, roll, limit: state.defects.size()).oldest)
     rows = state.defects.all_with_key(it => it.open, roll.source.reel)
     page = rows.page(query.from, query.limit, (defect_id, defect) => {
       if holding.has(defect_id) { view_hold(defect_id, defect, roll) } else { none }

@@ -123,7 +123,7 @@ pub ReleaseIndexes is store.Indexes<(Text, Text), Release> {
 }
 
 // This keeps it quick to work out a reel's holds.
-pub const max_open_defects = 10_000
+const max_open_defects = 10_000
 
 pub type State {
   pub readonly reels: store.Table<Text, Reel> = store.Table(),
