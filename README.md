@@ -1,6 +1,6 @@
 # Parent Reel Slitting Register
 
-An HTTP service that records how paper reels are cut into customer rolls, and holds exactly the rolls that contain a flagged defect. Planners record cuts, inspectors flag and clear defects, and shipping clerks ship the rolls that are free.
+An HTTP service that records how paper reels are cut into customer rolls, and holds exactly the rolls that contain a flagged defect. Planners record cuts, inspectors flag and clear defects and release the rolls that prove sound, and shipping clerks ship the rolls that are free.
 
 ## Running it
 Each line of staff.txt has a name, a role and a token. Role 1 is a planner, 2 an inspector and 3 a shipping clerk. A token can be written as `sha256:` and its hash in hex.
@@ -12,7 +12,7 @@ Each line of staff.txt has a name, a role and a token. Role 1 is a planner, 2 an
 
 It listens on 127.0.0.1:8080 and saves the register in data/. To change that, set `HOST`, `PORT`, `HOSTS` (the names that it's called by), `DATA` or `STAFF_FILE`. It speaks plain HTTP, so put it behind a proxy with TLS before you open it to a network.
 
-After the first write, set `DATA_THERE=1`, or a wrong folder starts an empty register. Back that folder up, since it's the only copy. The whole register is also kept in memory, at about 130 MB for a million rolls, and takes no more reels or cuts once it has used three quarters of the machine's, or of `STET_MEMORY`. Defects can still be flagged then, for as long as rolls can ship. If there's no room for a flag's whole description, its first 30 characters are kept, and the reply shows that.
+After the first write, set `DATA_THERE=1`, or a wrong folder starts an empty register. Back that folder up, since it's the only copy. A register from before defects had a size opens as it is, but once it has a new defect or a release, the older build refuses it. The whole register is also kept in memory, at about 130 MB for a million rolls, and takes no more reels, cuts or releases once it has used three quarters of the machine's, or of `STET_MEMORY`. Defects can still be flagged then, for as long as rolls can ship. If there's no room for a flag's whole description, its first 30 characters are kept, and the reply shows that.
 
 This slits a reel into two rolls, flags a hole in the first, and lists the one that's still free:
 
@@ -64,6 +64,33 @@ A piece includes its `from` and not its `to`, however it was listed. So **a defe
 
 A defect runs from where it begins toward the reel's back edge and end, and all of it has to be on the reel. It too includes where it begins and not where it ends. It holds every roll that shares a position with it, and none that only borders it.
 
+## Streaks, bands and releases
+This flags a streak that's 20 mm wide and 3 km long, and slits its reel right through it, so that both rolls are held. It needs the `as` from above.
+
+    ids() { grep -o '"id":"[^"]*' | cut -c7-; }
+    as $PAT /reels -d '{"id": "R-1043", "width_mm": 2000, "length_mm": 8000000}'
+    STREAK=$(as $IDA /reels/R-1043/defects -d '{"across_mm": 995, "along_mm": 5000000,
+      "width_mm": 20, "length_mm": 3000000, "description": "streak"}' | ids)
+    read -r FRONT BACK <<< "$(as $PAT /reels/R-1043/cut -d '{"sections": [{"length_mm": 8000000, "strips": [
+      {"kind": "roll", "width_mm": 1000},
+      {"kind": "roll", "width_mm": 1000}]}]}' | ids | xargs)"
+
+The inspector finds the front roll sound and releases it, and it ships:
+
+    as $IDA /defects/$STREAK/releases -d '{"roll": "'$FRONT'", "reason": "faint, within grade"}'
+    as $CLEO /rolls/$FRONT/ship -X POST
+
+The planner asks what holds the back roll. The `overlap` is from 1,000 to 1,015 across and 5,000,000 to 8,000,000 along, so this cut sends just that to trim, and both new rolls are free:
+
+    as $PAT /rolls/$BACK/defects
+    as $PAT /rolls/$BACK/cut -d '{"sections_from": "end", "strips_from": "front", "sections": [
+      {"length_mm": 3000000, "strips": [{"kind": "trim", "width_mm": 15}, {"kind": "roll", "width_mm": 985}]},
+      {"length_mm": 5000000, "strips": [{"kind": "roll", "width_mm": 1000}]}]}'
+
+A release lifts one defect's hold on one roll, and on every roll that's later cut from it. Other defects still hold the roll, the rolls that it came from still show the defect, and the defect stays open until someone clears it. A shipped roll can be released too. **A release is final,** so to hold the roll again, flag a new defect.
+
+A release is refused for the first of these that applies: 404 if the defect or the roll is unknown, `already_cleared`, `already_cut` (release its pieces instead), and `not_held` if that defect doesn't hold that roll now.
+
 ## Routes
 | Route | Who | What it does |
 |-|-|-|
@@ -102,8 +129,9 @@ A refusal has a code in `error`, and a `message`:
 - The saved rolls and trim of each cut fill what was cut, with no gap or overlap, and no roll comes from something that wasn't cut.
 - However many generations there are, each position on a reel that has been cut is in stock, shipped or trim, exactly once.
 - A held roll doesn't ship.
-- A new defect is open, and lies on a reel that's in the register.
-- No record is removed or rewritten. A reel can only be cut, a roll cut or shipped, and a defect cleared, each just once.
+- A new defect is open, and all of it lies on a reel that's in the register.
+- A new release is of an uncut roll that its defect held.
+- No record is removed or rewritten. A reel can only be cut, a roll cut or shipped, and a defect cleared, each just once. A release never changes.
 - Only `GET /healthz` is open to someone who hasn't signed in.
 
 **Proved of each step:**
@@ -111,24 +139,27 @@ A refusal has a code in `error`, and a `message`:
 | Step | It's accepted exactly when | It then saves |
 |-|-|-|
 | Registering | The id is new | An uncut reel of that width and length |
-| Cutting | The reel is uncut or the roll is in stock, and the lengths and widths add up exactly | Just the layout's rolls and trim, each where the layout lists it, counting from the end and the edge that it states, with its size, kind and customer, and changes no defect or other roll |
-| Flagging | The position is on the reel, which has fewer than 10,000 open defects | An open defect at that position, and changes no other |
+| Cutting | The reel is uncut or the roll is in stock, and the lengths and widths add up exactly | Just the layout's rolls and trim, each where the layout lists it, counting from the end and the edge that it states, with its size, kind and customer, and changes no defect, release or other roll |
+| Flagging | All of it is on the reel, which has fewer than 10,000 open defects | An open defect of that position and size, which holds every roll that shares a position with it, and changes no other |
+| Releasing | The defect holds the roll, which hasn't been cut | The release, with its reason and its inspector, and nothing else |
 | Clearing | The defect is open | That it's cleared, so that it holds nothing, and changes no other |
 | Shipping | The roll is in stock, and nothing holds it | That it has shipped, and changes no other roll |
 
-Each of those routes gives its step the id, the measurements and the directions that it read from the request. A flag's description is shortened only after the whole one has been refused with 507.
+Each of those routes gives its step the ids, the measurements, the directions and the reason that it read from the request. A flag's description is shortened only after the whole one has been refused with 507.
 
 **Proved of holds and lists:**
-- A roll's `held_by` has exactly the open defects of its reel that lie within its recorded bounds, whatever its generation and whenever it was cut. `is_held` and `can_ship` agree with that.
+- A roll's `hold_count` counts exactly the open defects of its reel that share a position with its recorded bounds, except those that it, or a roll that it came from in any generation, was released from. `held_by` has the first 20 of them by id. `is_held`, `can_ship` and shipping go by all of them.
+- A release lifts its own defect's hold on its roll and on the rolls that come from that one, and no other hold. Those all lie inside its roll, and no other roll that's already in the register is freed.
+- An `overlap` is worked out as just the positions that are in both areas. Which defects a roll's list shows, and that it passes the right two areas, are only tested.
 - The filters on `GET /rolls` accept a roll exactly when it meets all of them, and no such roll is outside the reel or the status that the search narrows itself to. Walking those rolls and dividing them into pages is only tested.
 
 **Where the proofs stop:**
 - They take the store's tables and the HTTP library on trust, and say nothing of a request that panics or runs out of time, memory or disk.
-- The first two rules are proved to hold in a new register, and to be kept by every change. Nothing reads through a data folder to confirm them, as after it's been edited by hand.
-- They're about what a step accepts and saves. Reading the request, the limits and defaults of its fields, committing the change and the rest of the reply are only tested.
+- The first two rules, and that every release names a defect in the register, are proved to hold in a new register, and to be kept by every change. What's proved of a new defect's holds, and of where a release stops, rests on them. Nothing reads through a data folder to confirm them, as after it's been edited by hand.
+- They're about what a step accepts and saves. Reading the request, the limits and defaults of its fields, which refusal it gets, committing the change and the rest of the reply are only tested.
 
 **Checked at every change,** which isn't saved if it fails:
 - The change is made by someone whose job it is. This isn't proved.
-- As a second defense, that each new cut adds up, and the three rules above on shipping, new defects and rewriting. The check on cuts is proved to pass exactly the pieces that fill their source. It looks at everything that the change cut or added a roll to, given the list of changed rows, which is itself checked on every call.
+- As a second defense, that each new cut adds up, and the four rules above on shipping, new defects, new releases and rewriting. The check on cuts is proved to pass exactly the pieces that fill their source. It looks at everything that the change cut or added a roll to, given the list of changed rows, which is itself checked on every call.
 
-**Only tested:** which token is whose, following edits to the staff file, the order of lists and their pages, refusing unknown parameters, staff acting at once, that flags are accepted for as long as rolls can ship when memory is full, and surviving crashes and disk faults. src/model.tests compares the server with a model that cuts up grids of paper squares from either end and edge, under generated work and searches, and under every combination of filters, page by page. test/largest.stet runs the largest input through the built server, and test/full.stet fills its memory.
+**Only tested:** which token is whose, following edits to the staff file, that ids sort by age, the order of lists and their pages, opening a register from before defects had a size, refusing unknown parameters, staff acting at once, that flags are accepted for as long as rolls can ship when memory is full, and surviving crashes and disk faults. src/model.tests compares the server with a model that cuts up grids of paper squares from either end and edge and hands releases down to the pieces, under generated work and searches, and under every combination of filters, page by page. test/largest.stet runs the largest input through the built server, test/most_holds.stet has 10,000 defects hold each of 2,000 rolls, and test/full.stet fills its memory.
