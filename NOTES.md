@@ -1,22 +1,24 @@
 # Notes
 
 ## Open questions
-- **Should a release get through when memory is nearly full?** The ticket doesn't say. We refuse it along with reels and cuts, so the roll stays held and the last of the room is kept for flags.
+- **May a correction shrink a reel past one of its defects?** The ticket lets a size go down and lists no refusal for this, but rule 7 keeps all of a defect on its reel. We keep the rule, and refuse with 409 `defect_off_reel`, after the ticket's own refusals. Rule 7 makes no exception for a cleared defect, so clearing it doesn't help. The planner can correct the reel as far as the defect allows, and record the rest as trim. Should a cleared defect stop counting?
 
 ## Rules that must always hold
 1. Whichever way a cut is listed, its rolls and trim add up exactly to what was cut, and lie where the planner said. No paper is lost, and none is in two pieces.
 2. An open defect holds exactly the rolls that share a position with it, in every generation, whether they were cut before or after it was flagged, except a roll that was released from it and the rolls cut from that one.
 3. A held roll doesn't ship.
 4. Paper is used once. Nothing is cut twice or shipped twice, shipped after it was cut, or cut after it was shipped.
-5. Only planners record reels and cuts, only inspectors flag and clear defects and release rolls, and only shipping clerks ship. Without a token, nobody sees or changes the register.
+5. Only planners record reels, corrections and cuts, only inspectors flag and clear defects and release rolls, and only shipping clerks ship. Without a token, nobody sees or changes the register.
 6. What the register has confirmed, including a release, is never lost or rewritten, even by a crash.
 7. A defect is open when it's flagged, and all of it lies on a reel that's in the register.
 8. Five seconds after a token leaves the staff file, it doesn't work, whatever else is wrong with the file.
 9. While rolls can ship, no flag is refused for lack of memory.
 10. A release frees no paper outside its roll, and lifts no other defect's hold.
+11. A reel is never corrected once it has been cut.
+12. Every size that a reel has had stays on record, with who changed it and when.
 
 ## Other rules
-- A reel, a cut and a shipment are final. A defect that was flagged in the wrong place is cleared and flagged again.
+- A cut and a shipment are final, and so is a reel's id. Any planner may correct an uncut reel's size, up to 10 times. A defect that was flagged in the wrong place is cleared and flagged again.
 - Any inspector may clear any defect, or release a roll from it.
 - A defect may be flagged in a roll that has shipped. The roll stays shipped and shows as held, so that someone can tell the customer.
 - A held roll may be cut again, to save the good paper around its defect.
@@ -26,6 +28,6 @@
 - A token has one role. A role other than 1, 2 or 3 can only read.
 - A slow request whose token stops working while its body is still arriving is dropped with 503, and saves nothing. Sent again, it gets 401.
 - A width or a length is at most 1,000 km, and a cut makes at most 2,000 pieces, counting trim. A reel has at most 10,000 open defects, whatever their size, counting those that no longer hold anything.
-- When memory is nearly full, reels, cuts and releases are refused first, then shipments, and flags last. A description is kept whole whenever it fits. If even a shortened flag doesn't fit along with its reply, as from an inspector with a very long name, it's saved without the reply, and a repeat gets 409 `already_done`.
+- When memory is nearly full, reels, corrections, cuts and releases are refused first, then shipments, and flags last. A description is kept whole whenever it fits. If even a shortened flag doesn't fit along with its reply, as from an inspector with a very long name, it's saved without the reply, and a repeat gets 409 `already_done`.
 - A customer has at most 100 characters, a defect's description 1,000, and a release's reason 200.
 - Reels are listed by id. Rolls, defects and releases are listed oldest first, and a cut's rolls in the order of its layout.
