@@ -124,6 +124,8 @@ A refusal has a code in `error`, and a `message`:
 | 422 | `widths_mismatch`, `lengths_mismatch` or `off_reel` |
 | 507 | The memory or the disk is full |
 
+A shipment that's refused for lack of memory gets 507, and its roll stays in stock. Once there's no room even for a flag, a server with dozens of requests at once is overloaded too. Any of them may then get 503 or no reply, or 500 `unsure`, which may have been saved, so look before you send it again.
+
 ## What's proved and what's tested
 **Proved for every route,** including any that's added later:
 - The saved rolls and trim of each cut fill what was cut, with no gap or overlap, and no roll comes from something that wasn't cut.

@@ -24,14 +24,14 @@ data NewRelease is Json { roll: Text, reason: Text = "sound" }
 data Row { id: Text }
 data Cut is Json { rolls: List<Row> }
 data Defect is Json { id: Text, description: Text }
-data Roll is Json { held_by: List<Text>, hold_count: Int }
+data Roll is Json { status: Text, held_by: List<Text>, hold_count: Int }
 
-fn start() -> exec.Child {
+fn start(memory: Setting) -> exec.Child {
   program = settings.program("PROGRAM") else panic("PROGRAM isn't set")
   options = exec.Start {
     output: :pipe,
     error: :inherit,
-    settings: [exec.EnvVar { name: "STET_MEMORY", value: "32M" }],
+    settings: [exec.EnvVar { name: "STET_MEMORY", value: memory }],
     overrides: exec.any_environment(),
   }
 
@@ -121,9 +121,9 @@ const characters = ["x", "ж", "🧻", "\u{1}"]
 const description_sizes = [0, 30, 31, 200, 500, 1000]
 
 // Flags in each of those ways in turn, and ships after each flag, until a flag is refused.
-fn flag_until_refused(clerk: web.Client, take free_rolls: List<Row>) {
+fn flag_until_refused(clerk: web.Client, edit free_rolls: List<Row>) {
   senders = inspectors.map(name => client(name))
-  var count = 0, was_refused = false, is_patch = false
+  var count = 0, is_patch = false
   loop {
     is_patch = not is_patch
     for size in description_sizes {
@@ -148,8 +148,7 @@ fn flag_until_refused(clerk: web.Client, take free_rolls: List<Row>) {
             }
 
             flagged = post(inspector, "/reels/{reel}/defects", json.encode(sent), key)
-            has_shipped = ship_one(clerk, edit free_rolls, was_refused)
-            if not has_shipped { was_refused = true }
+            has_shipped = ship_one(clerk, edit free_rolls)
             if flagged.status != 201 {
               ensure(not has_shipped, "shipping stops first, but flag {count} got {flagged.status}")
               return
@@ -167,15 +166,10 @@ fn flag_until_refused(clerk: web.Client, take free_rolls: List<Row>) {
   }
 }
 
-// The store refuses the first shipment with 507. At the very end of the reserve, the runtime stops
-// whichever request comes next with 503, and that may be a later one.
-fn ship_one(clerk: web.Client, edit free_rolls: List<Row>, was_refused: Bool) -> Bool {
+fn ship_one(clerk: web.Client, edit free_rolls: List<Row>, padding: Size = 0) -> Bool {
   roll = free_rolls.last() else panic("expected that shipping would have stopped by now")
-  status = status_of(clerk, "/rolls/{roll.id}/ship", "\{}")
-  ensure(
-    status is 200 | 507 or (was_refused and status == 503),
-    "a free roll ships if there's room, but it got {status}",
-  )
+  status = status_of(clerk, "/rolls/{roll.id}/ship", "\{}" + " ".repeat(padding))
+  ensure(status is 200 | 507, "a free roll ships if there's room, but it got {status}")
   if status == 200 { _ = free_rolls.pop() }
   status == 200
 }
@@ -191,14 +185,14 @@ fn main() {
       """,
   )
 
-  server = start()
+  var server = start("32M")
   (planner, inspector, clerk) = (client("planner"), client("inspector"), client("clerk"))
   strips = List.filled(roll_count, Strip { customer: "x".repeat(100) })
   layout = json.encode(Layout { sections: [Section { strips }] })
   rolls = cut_reel(planner, "FIRST", layout)
   _ = cut_reel(planner, longest_reel_id, layout)
   _ = planner.post("/reels", :json(json.encode(largest_reel)))
-  free_rolls = List.filled_by(20, index => cut_reel(planner, "FREE-{index}", layout)).join([])
+  var free_rolls = List.filled_by(20, index => cut_reel(planner, "FREE-{index}", layout)).join([])
   described = cut_reel(planner, "LONG", layout)[0]
   ensure(
     flag_at_length(inspector, 1, "early").description == long_description,
@@ -230,6 +224,18 @@ fn main() {
     "a release can't use the room that's kept for flags",
   )
 
-  flag_until_refused(clerk, free_rolls)
+  flag_until_refused(clerk, edit free_rolls)
+
+  // At the very end of the reserve, the runtime may stop a shipment before the store can refuse it.
+  // That's rare for a small request, and common for a large one.
+  for padding in 0..65_000 by 250 { _ = ship_one(clerk, edit free_rolls, padding) }
+  ensure(exec.stop(server, :term, 10s) is :exited(0), "the server stops cleanly")
+
+  server = start("256M")
+  refused = free_rolls.last() else panic("expected that a shipment was refused")
+  ensure(
+    clerk.get_json<Roll>("/rolls/{refused.id}").status == "in_stock",
+    "a roll whose shipment was refused stays in stock",
+  )
   ensure(exec.stop(server, :term, 10s) is :exited(0), "the server stops cleanly")
 }
