@@ -5,7 +5,8 @@ import server/request_search
 import server/scenarios { Reply, anonymous, wait, write_file }
 import ./mill {
   add_reel, clear, clerk, cut, flag, flag_patch, four_rolls, inspector, layout_json, planner,
-  reel_json, release, release_json, roll, roll_ids, section, ship, signed_in, with_server,
+  reel_json, release, release_json, roll, roll_ids, section, ship, signed_in, size_json,
+  with_server,
 }
 
 with scenarios
@@ -17,6 +18,7 @@ test "each write is for one job, and every route needs a token" {
     defect = flag("R-1", 50, 400).text_at("id")
     writes = [
       ("pat", "/reels", reel_json("R-2")),
+      ("pat", "/reels/R-2/corrections", size_json(100, 999)),
       ("pat", "/reels/WHOLE/cut", layout_json([section(1000, [roll(100)])])),
       ("pat", "/rolls/{ids[0]}/cut", layout_json([section(400, [roll(40)])])),
       ("ida", "/reels/R-1/defects", Text(`{"across_mm":1,"along_mm":1}`)),

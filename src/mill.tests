@@ -6,6 +6,7 @@ import ./slitting { Section, Strip }
 
 const staff_file = """
   pat 1 [REDACTED]pat
+  pia 1 [REDACTED]pia
   ida 2 [REDACTED]ida
   ian 2 [REDACTED]ian
   cleo 3 [REDACTED]cleo
@@ -37,6 +38,25 @@ pub fn reel_json(id: Str, width: Int = 100, length: Int = 1000) -> Text {
 
 pub fn add_reel(id: Str, width: Int = 100, length: Int = 1000) -> Reply {
   planner().post("/reels", reel_json(id, width, length))
+}
+
+pub fn size_json(width: Int, length: Int) -> Text {
+  json.object().put("width_mm", width).put("length_mm", length).finish()
+}
+
+pub fn correct(reel: Str, width: Int, length: Int) -> Reply {
+  planner().post("/reels/{reel}/corrections", size_json(width, length))
+}
+
+// Each size that a reel has had, oldest first, with who replaced it, as in ["9x9 pat", "8x9"].
+pub fn sizes(reel: Reply) -> List<Text> {
+  replaced = List.filled_by(reel.int_at("corrections.size"), index => {
+    at = "corrections.{index}"
+    size = "{reel.int_at("{at}.was_width_mm")}x{reel.int_at("{at}.was_length_mm")}"
+    "{size} {reel.text_at("{at}.corrected.by")}"
+  })
+
+  replaced + ["{reel.int_at("width_mm")}x{reel.int_at("length_mm")}"]
 }
 
 // A refusal's status and code, as in "409 reel_exists".

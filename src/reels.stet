@@ -5,23 +5,32 @@ import server/verbs { Verbs }
 import ./access { Planner }
 import ./paging { Page, PageQuery }
 import ./paper { Extent }
-import ./state { database, Reel, ReelId, Stamp, State }
+import ./state { database, Correction, Reel, ReelId, Stamp, State }
 
 pub fn add_routes(edit router: http.Router<Text>) {
   router.write("POST /reels", register)
+  router.write("POST /reels/:id/corrections", correct)
   router.read("GET /reels", list)
   router.read("GET /reels/:id", show)
 }
 
-data ReelView is Json { id: Text, width_mm: Int, length_mm: Int, is_cut: Bool, registered: Stamp }
+data ReelView is Json {
+  id: Text,
+  width_mm: Int,
+  length_mm: Int,
+  is_cut: Bool,
+  registered: Stamp,
+  corrections: List<Correction>,
+}
 
-fn view(id: Str, reel: Reel) -> ReelView {
+fn view(state: State, id: Str, reel: Reel) -> ReelView {
   ReelView {
     id,
     width_mm: reel.width_mm,
     length_mm: reel.length_mm,
     is_cut: reel.cut is not none,
     registered: reel.registered,
+    corrections: state.corrections.all().under(id).values(),
   }
 }
 
@@ -34,18 +43,32 @@ fn register(planner: Planner, request: Request, new: NewReel) -> Response {
 
   database.write(request, planner.caller, (state, tx) => {
     state.register_reel(tx, new.id, new.width_mm, new.length_mm)
-    Created(view(new.id, state.reel(new.id))).respond()
+    Created(view(state, new.id, state.reel(new.id))).respond()
+  })
+}
+
+data NewSize is Json { width_mm: Extent, length_mm: Extent }
+
+fn correct(planner: Planner, request: Request, id: Str, new: NewSize) -> Response {
+  claim before State.correct_reel(_, _, corrected, width_mm, length_mm) {
+    corrected == id and width_mm == new.width_mm and length_mm == new.length_mm
+  }
+
+  database.write(request, planner.caller, (state, tx) => {
+    state.correct_reel(tx, id, new.width_mm, new.length_mm)
+    Created(view(state, id, state.reel(id))).respond()
   })
 }
 
 fn list(_: SignedIn<Text>, request: Request, query: PageQuery) -> Page<ReelView> {
   paging.check_names<PageQuery>(request)
   database.read(request, state => {
-    page = state.reels.all().page(query.from, query.limit, (id, reel) => some(view(id, reel)))
+    page =
+      state.reels.all().page(query.from, query.limit, (id, reel) => some(view(state, id, reel)))
     Page { items: page.items, next: page.next }
   })
 }
 
 fn show(_: SignedIn<Text>, request: Request, id: Str) -> ReelView {
-  database.read(request, state => view(id, state.reel(id)))
+  database.read(request, state => view(state, id, state.reel(id)))
 }

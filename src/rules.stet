@@ -4,15 +4,50 @@ part of state
 pub State is saved_state.Stored {
   // This runs after every change. If a rule is broken, nothing is saved.
   fn rules(before: State, after: State, edit tx: Tx) {
-    State { reels, rolls, defects, releases } = after
+    State { reels, rolls, defects, releases, corrections } = after
 
-    reels_are_final = reels.all_changes(before.reels, (_, old_reel, new_reel) => {
+    // A reel is either cut or resized, and a new size needs a new correction.
+    reels_are_final = reels.all_changes(before.reels, (id, old_reel, new_reel) => {
       was = old_reel else return true
-      was.cut is none and new_reel is some(reel) and Reel { ..reel, cut: none } == was
+      reel = new_reel else return false
+      next = (id, before.corrections.count_under(id))
+      is_corrected = Reel { ..reel, width_mm: was.width_mm, length_mm: was.length_mm } == was
+        and corrections.has(next)
+        and not before.corrections.has(next)
+      was.cut is none and (Reel { ..reel, cut: none } == was or is_corrected)
     })
 
     kept_reels = tx.keeps_rule("a reel's record is never rewritten", reels_are_final)
     proved require kept_reels
+
+    corrections_are_true = corrections.all_changes(before.corrections, (key, was, new) => {
+      (id, number) = key
+      was is none
+        and number == before.corrections.count_under(id)
+        and new is some(correction)
+        and correction.corrected == stamp(tx)
+        and before.reels.get(id) is some(old_reel)
+        and correction.was_width_mm == old_reel.width_mm
+        and correction.was_length_mm == old_reel.length_mm
+        and reels.get(id) is some(reel)
+        and not reel.has_size_of(old_reel)
+    })
+
+    kept_sizes = tx.keeps_rule(
+      "a correction records the size that it replaced, and is never rewritten",
+      corrections_are_true,
+    )
+    proved require kept_sizes
+
+    defects_stay_on = reels.all_changes(before.reels, (id, old_reel, new_reel) => {
+      (was, reel) = (old_reel else return true, new_reel else return false)
+      if reel.has_size_of(was) { return true }
+      (across, along) = after.reach_of_defects(id)
+      across <= reel.width_mm and along <= reel.length_mm
+    })
+
+    kept_on_reel = tx.keeps_rule("a corrected reel still has all of its defects", defects_stay_on)
+    proved require kept_on_reel
 
     rolls_are_final = rolls.all_changes(before.rolls, (_, old_roll, new_roll) => {
       roll = new_roll else return false
@@ -79,6 +114,7 @@ pub State is saved_state.Stored {
     }
 
     by_right_job = reels.all_changes(before.reels, (_, _, _) => tx.role == Job.planner.role)
+      and corrections.all_changes(before.corrections, (_, _, _) => tx.role == Job.planner.role)
       and rolls.all_changes(before.rolls, (_, _, roll) => {
         tx.role == if roll?.fate is some(:shipped(_)) { Job.clerk.role } else { Job.planner.role }
       })

@@ -28,6 +28,17 @@ pub data Reel { width_mm: Extent, length_mm: Extent, registered: Stamp, cut: Cut
 
 pub fn Reel.area(self) -> Area { paper.whole_reel(@width_mm, @length_mm) }
 
+fn Reel.has_size_of(self, other: Reel) -> Bool {
+  @width_mm == other.width_mm and @length_mm == other.length_mm
+}
+
+// A size that a reel used to have. Its key is the reel's id and then the number of earlier
+// corrections. It has a row of its own because a full store refuses new rows, but lets an edit use
+// the room that's kept for shipments and flags.
+pub data Correction is Json { was_width_mm: Extent, was_length_mm: Extent, corrected: Stamp }
+
+const max_corrections = 10
+
 // What a cut divides: a reel, or else one of that reel's rolls.
 pub data Source { reel: Text, roll: Text? = none }
 
@@ -131,6 +142,7 @@ pub type State {
   pub readonly defects: store.Table<Text, Defect, store.InMemory, DefectIndexes> = store.Table(),
   pub readonly releases: store.Table<(Text, Text), Release, store.InMemory, ReleaseIndexes> =
     store.Table(),
+  pub readonly corrections: store.Table<(Text, Int), Correction> = store.Table(),
 }
 
 pub State is store.Tables
@@ -170,6 +182,50 @@ pub fn State.register_reel(edit self, tx: Tx, id: ReelId, width_mm: Extent, leng
   }
 
   @reels.insert(id, Reel { width_mm, length_mm, registered: stamp(tx) })
+}
+
+pub fn State.correct_reel(edit self, tx: Tx, id: Str, width_mm: Extent, length_mm: Extent) {
+  reel = @reel(id)
+  if reel.cut is not none { fail already_cut() }
+  if reel.width_mm == width_mm and reel.length_mm == length_mm {
+    fail error.conflict("It already has that size.", code: "unchanged")
+  }
+
+  earlier = @corrections.count_under(id)
+  if earlier >= max_corrections {
+    fail error.conflict(
+      "This reel already has {max_corrections} corrections.",
+      code: "too_many_corrections",
+    )
+  }
+
+  (across, along) = @reach_of_defects(id)
+  if across > width_mm or along > length_mm {
+    fail error.conflict(
+      "The defects on this reel need it to be at least {across} mm wide and {along} mm long.",
+      code: "defect_off_reel",
+    )
+  }
+
+  @corrections.insert((id, earlier), Correction {
+    was_width_mm: reel.width_mm,
+    was_length_mm: reel.length_mm,
+    corrected: stamp(tx),
+  })
+
+  @reels.put(id, Reel { ..reel, width_mm, length_mm })
+}
+
+// The least width and length that have room for all of a reel's defects, open or cleared.
+fn State.reach_of_defects(self, reel_id: Text) -> (Int, Int) {
+  var across = 0, along = 0
+  for row in @defects.all_with_key(it => it.reel, reel_id) {
+    defect = row.value()
+    across = max(across, defect.position.across + defect.width_mm)
+    along = max(along, defect.position.along + defect.length_mm)
+  }
+
+  (across, along)
 }
 
 pub fn State.cut_reel(edit self, edit tx: Tx, id: Str, layout: Layout) {

@@ -51,6 +51,65 @@ test "a reel's record is never rewritten" {
   expect broken_by(:planner, state => state.reels.put("CUT", reel)) == rule
 }
 
+const correction = Correction { was_width_mm: 100, was_length_mm: 1000, corrected: signed }
+
+// Gives a reel of the sample a new size, and records the one that it had.
+fn resize(edit state: State, id: Str, width_mm: Extent, length_mm: Extent) {
+  state.reels.put(id, Reel { ..state.reel(id), width_mm, length_mm })
+  state.corrections.put((id, 0), correction)
+}
+
+test "a correction changes just the size of an uncut reel" {
+  rule = "a reel's record is never rewritten"
+  expect broken_by(:planner, state => resize(edit state, "A", 99, 1001)) == ""
+  expect broken_by(:planner, state => resize(edit state, "CUT", 99, 1001)) == rule
+  for changed in [
+    Reel { ..reel, cut },
+    Reel { ..reel, registered: Stamp { ..signed, by: "pia" } },
+  ] {
+    expect broken_by(:planner, state => {
+      state.reels.put("A", changed)
+      resize(edit state, "A", 99, 1001)
+    }) == rule
+  }
+}
+
+test "a correction records the size that it replaced, and is never rewritten" {
+  rule = "a correction records the size that it replaced, and is never rewritten"
+  for (number, wrong) in [
+    (0, Correction { ..correction, was_width_mm: 99 }),
+    (0, Correction { ..correction, was_length_mm: 1001 }),
+    (0, Correction { ..correction, corrected: Stamp { ..signed, by: "pia" } }),
+    (0, Correction { ..correction, corrected: Stamp { ..signed, at: signed.at + 1s } }),
+    (1, correction),
+  ] {
+    expect broken_by(:planner, state => {
+      resize(edit state, "A", 99, 1001)
+      state.corrections.put(("A", number), wrong)
+    }) == rule
+  }
+
+  for id in ["A", "CUT", "MISSING"] {
+    expect broken_by(:planner, state => state.corrections.put((id, 0), correction)) == rule
+  }
+
+  var before = sample()
+  resize(edit before, "A", 99, 1001)
+  expect broken_in(before, :planner, state => state.corrections.remove(("A", 0))) == rule
+  expect broken_in(before, :planner, state => {
+    state.corrections.put(("A", 0), Correction { ..correction, was_width_mm: 98 })
+  }) == rule
+}
+
+test "a corrected reel still has all of its defects" {
+  rule = "a corrected reel still has all of its defects"
+  var before = sample()
+  before.defects.remove(each("open", "cleared"))
+  expect broken_in(before, :planner, state => resize(edit state, "A", 6, 6)) == ""
+  expect broken_in(before, :planner, state => resize(edit state, "A", 5, 6)) == rule
+  expect broken_in(before, :planner, state => resize(edit state, "A", 6, 5)) == rule
+}
+
 test "a roll only changes by leaving stock" {
   rule = "a roll only changes by leaving stock"
   expect broken_by(:planner, state => state.rolls.put("OLD", roll)) == rule
@@ -176,6 +235,7 @@ test "a roll can't come from a roll that's missing, in stock or on another reel"
 
 test "each change is made by someone whose job it is" {
   expect_only(:planner, state => state.reels.put("B", reel))
+  expect_only(:planner, state => resize(edit state, "A", 99, 1001))
   expect_only(:planner, state => save_cut(edit state, [(0, 100)], []))
   expect_only(:clerk, state => mark_shipped(edit state))
   expect_only(:inspector, state => state.defects.put("new", defect))
