@@ -1,12 +1,12 @@
-// Opens a register that was saved before defects had a size. Its reel, OLD, was slit into two
-// rolls, and the first was cut at 400 along. It has two open defects, and a cleared one in the last
-// roll.
+// Opens registers that older builds saved.
 import json
-import server/scenarios
-import ./mill { clerk, flag, roll_ids, ship, with_data }
+import server/scenarios { kill, start }
+import ./mill { clerk, correct, flag, refusal, roll_ids, ship, sizes, with_data }
 
 with scenarios
 
+// This is from before defects had a size. Its reel, OLD, was slit into two rolls, and the first was
+// cut at 400 along. It has two open defects, and a cleared one in the last roll.
 const old_files = embed "../test/old_register/"
 
 test "a defect that was saved as a point is 1 by 1, and holds the rolls that it held" {
@@ -28,5 +28,23 @@ test "a defect that was saved as a point is 1 by 1, and holds the rolls that it 
 
     new = flag("OLD", 50, 0)
     expect new.int_at("width_mm") == 1 and new.int_at("length_mm") == 1
+  })
+}
+
+// Of its three reels, SLIT has been cut, and FLAGGED has a defect from 200 to 250 across.
+const uncorrected_files = embed "../test/register_before_corrections/"
+
+test "a reel from before corrections has its size and none of them, and can be corrected" {
+  with_data(uncorrected_files, () => {
+    for (id, size) in [("WHOLE", "1000x1000"), ("SLIT", "100x2000"), ("FLAGGED", "300x400")] {
+      expect sizes(clerk().get("/reels/{id}")) == [Text(size)]
+    }
+
+    expect refusal(correct("SLIT", 101, 2000)) == "409 already_cut"
+    expect refusal(correct("FLAGGED", 249, 400)) == "409 defect_off_reel"
+    expect correct("WHOLE", 1200, 1000).status() == 201
+    kill()
+    start([])
+    expect sizes(clerk().get("/reels/WHOLE")) == ["1000x1000 pat", "1200x1000"]
   })
 }
