@@ -12,6 +12,7 @@ const reels = ["A", "B"]
 
 type Small = Int where 0 <= it < side
 type Side = Int where 1 <= it <= side
+type TrueSide = Int where 3 <= it <= side + 2
 type ReelIndex = Int where 0 <= it < 2
 
 // Where to cut a line of squares, as a bit for each gap. It's the same for the strips that are
@@ -19,6 +20,7 @@ type ReelIndex = Int where 0 <= it < 2
 data Knives { along: u8, across: u8, trim: u8, from_end: Bool = false, from_back: Bool = false }
 
 type Step =
+  | correct(reel: ReelIndex, width: TrueSide, length: TrueSide)
   | cut(pick: u8, knives: Knives)
   | flag(reel: ReelIndex, across: Small, along: Small)
   | flag_patch(reel: ReelIndex, across: Small, along: Small, width: Side, length: Side)
@@ -44,6 +46,7 @@ data Sheet {
   rows: List<List<Text>>,
   status: Text = "in_stock",
   released_from: List<Text> = [],
+  old_sizes: List<Text> = [],
 }
 
 data Flaw {
@@ -57,6 +60,11 @@ data Flaw {
 data Model { sheets: List<Sheet> = [], flaws: List<Flaw> = [] }
 
 fn square(reel: Str, across: Int, along: Int) -> Text { "{reel} {across} {along}" }
+
+fn whole_grid(reel: Str, width: Int, length: Int) -> List<List<Text>> {
+  List.filled_by(length, along => List.filled_by(width, across => square(reel, across, along)))
+}
+
 fn has_bit(bits: u8, index: Int) -> Bool { ((bits >> (index % 8)) & 1) == 1 }
 
 fn runs(size: Int, gaps: u8) -> List<(Int, Int)> {
@@ -95,6 +103,35 @@ fn Model.held_by(self, sheet: Sheet) -> List<Text> {
 
 fn Model.can_ship(self, sheet: Sheet) -> Bool {
   sheet.status == "in_stock" and @held_by(sheet).is_empty()
+}
+
+fn Sheet.size(self) -> Text { "{@rows[0].size}x{@rows.size}" }
+
+// The reel gets a new grid, unless that lacks a square that was ever flagged.
+fn Model.correct(edit self, index: ReelIndex, width: Int, length: Int) {
+  edit sheet = @sheets[index]
+  rows = whole_grid(sheet.reel, width, length)
+  flagged = @flaws.filter(flaw => flaw.reel == sheet.reel).flat_map(flaw => flaw.squares)
+  reply = mill.correct(sheet.reel, width, length)
+  if sheet.status == "cut" {
+    expect refusal(reply) == "409 already_cut"
+  } else if rows == sheet.rows {
+    expect refusal(reply) == "409 unchanged"
+  } else if sheet.old_sizes.size == 10 {
+    expect refusal(reply) == "409 too_many_corrections"
+  } else if not flagged.all(name => rows.any(row => row.has(name))) {
+    expect refusal(reply) == "409 defect_off_reel"
+  } else {
+    expect reply.status() == 201
+    sheet.old_sizes.push("{sheet.size()} pat")
+    sheet.rows = rows
+  }
+}
+
+fn Model.expect_same_reels(self) {
+  for sheet in @sheets[..reels.size] {
+    expect mill.sizes(clerk().get(sheet.path)) == sheet.old_sizes + [sheet.size()]
+  }
 }
 
 fn Model.cut(edit self, index: Int, knives: Knives) {
@@ -174,10 +211,15 @@ fn Model.release(edit self, flaw_pick: u8, roll_pick: u8) {
 
 fn Model.take_step(edit self, step: Step) {
   match step {
+    :correct(reel, width, length) => @correct(reel, width, length)
     :cut(pick, knives) => @cut(Int(pick) % @sheets.size, knives)
     :flag(reel, across, along) => {
-      id = flag(reels[reel], across, along).text_at("id")
-      @flaws.push(Flaw { id, reel: reels[reel], squares: [square(reels[reel], across, along)] })
+      (reply, name) = (flag(reels[reel], across, along), square(reels[reel], across, along))
+      if @sheets[reel].rows.any(row => row.has(name)) {
+        @flaws.push(Flaw { id: reply.text_at("id"), reel: reels[reel], squares: [name] })
+      } else {
+        expect refusal(reply) == "422 off_reel"
+      }
     }
     :flag_patch(reel, across, along, width, length) =>
       @flag_patch(reel, across, along, width, length)
@@ -303,8 +345,7 @@ fn register_reels() -> Model {
   var model = Model {}
   for reel in reels {
     _ = add_reel(reel, side, side)
-    rows =
-      List.filled_by(side, along => List.filled_by(side, across => square(reel, across, along)))
+    rows = whole_grid(reel, side, side)
     model.sheets.push(Sheet { path: "/reels/{reel}", reel, is_roll: false, rows })
   }
 
@@ -326,6 +367,30 @@ test "the server agrees with a grid of paper squares" (
       for (filters, limit) in searches { model.expect_same_search(filters, limit) }
     }
 
+    model.expect_same_reels()
+    model.expect_same_defects(2)
+  })
+}
+
+data Measuring { first: Step?, width: TrueSide, length: TrueSide }
+type Measurings = List<Measuring> where it.size <= 14
+
+// Work that's drawn freely seldom corrects a reel more than once before it cuts it.
+test "the server agrees with the grid when a reel is corrected again and again" (
+  rounds: Measurings,
+  last: Knives,
+) with scenarios {
+  set_time_limit(120s)
+  with_server(() => {
+    var model = register_reels()
+    for round in rounds {
+      if round.first is some(step) { model.take_step(step) }
+      for reel in 0..2 { model.correct(reel, round.width, round.length) }
+      model.expect_same_reels()
+    }
+
+    for reel in 0..2 { model.cut(reel, last) }
+    model.expect_same_rolls()
     model.expect_same_defects(2)
   })
 }
