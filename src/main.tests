@@ -4,9 +4,9 @@ import server/access_test { Customer }
 import server/request_search
 import server/scenarios { Reply, anonymous, wait, write_file }
 import ./mill {
-  add_reel, clear, clerk, cut, flag, flag_patch, four_rolls, inspector, layout_json, planner,
-  reel_json, release, release_json, roll, roll_ids, section, ship, signed_in, size_json,
-  with_server,
+  add_reel, clear, clerk, correct, cut, flag, flag_patch, four_rolls, inspector, layout_json,
+  planner, reel_json, release, release_json, roll, roll_ids, section, ship, signed_in, size_json,
+  sizes, with_server,
 }
 
 with scenarios
@@ -119,6 +119,31 @@ test "when two inspectors release a roll as it's cut, its pieces are free only i
   })
 }
 
+test "when two planners correct a reel as it's flagged and cut, each sees the size of its turn" {
+  with_server(() => {
+    _ = add_reel("R-1")
+    replies = simulate(only: [], () => tasks.map_index(4, index => match index {
+      0 => correct("R-1", 90, 1000)
+      1 => signed_in("pia").post("/reels/R-1/corrections", size_json(110, 1000))
+      2 => flag("R-1", 95, 0)
+      else => cut("/reels/R-1", [section(1000, [roll(110)])])
+    }))
+
+    history = sizes(clerk().get("/reels/R-1")).join(", ")
+    statuses = replies.map(reply => reply.status())
+    if history == "100x1000 pia, 110x1000" {
+      expect statuses[..3] == [409, 201, 201]
+    } else if history == "100x1000 pia, 110x1000 pat, 90x1000" {
+      expect statuses == [201, 201, 422, 422]
+    } else {
+      expect history == "100x1000 pat, 90x1000 pia, 110x1000" and statuses[..2] == [201, 201]
+    }
+
+    expect clerk().get("/reels/R-1/defects").int_at("items.size") == Int(statuses[2] == 201)
+    expect clerk().get("/rolls").int_at("items.size") == Int(statuses[3] == 201)
+  })
+}
+
 // Cuts the first roll in two, flags the second or ships the third, with a key for retrying.
 fn send_write(ids: [Text], index: Int) -> Reply {
   (client, path, body) = match index {
@@ -195,6 +220,22 @@ test "whatever fails, a confirmed release is kept, a roll ships only after it, a
   })
 }
 
+test "whatever fails, a confirmed correction is kept along with the old size, and a retry is safe" {
+  with_server(() => {
+    _ = add_reel("R-1")
+    (path, retrying) = ("/reels/R-1/corrections", planner().with_header("idempotency-key", "key"))
+    reply = simulate(() => retrying.post(path, size_json(90, 1100)))
+
+    stored = clerk().get("/reels/R-1")
+    if reply.end is :status(201) { expect stored.body == reply.body }
+
+    again = retrying.post(path, size_json(90, 1100))
+    expect again.status() == 201 and sizes(again) == ["100x1000 pat", "90x1100"]
+    expect clerk().get("/reels/R-1").body == again.body
+    expect sizes(stored) == ["100x1000"] or stored.body == again.body
+  })
+}
+
 // Takes a reel through each step, so that the search has requests to start from.
 fn set_up(name: Str) -> Customer {
   reel = name.upper_ascii()
@@ -204,6 +245,7 @@ fn set_up(name: Str) -> Customer {
   _ = flag(reel, 50, 400)
   _ = release(flag_patch(reel, 40, 400, 20, 10).text_at("id"), ids[2])
   for spare in 1..=3 { _ = add_reel("{reel}-{spare}") }
+  _ = correct("{reel}-3", 90, 1100)
   Customer { people: [planner(), inspector(), clerk()] }
 }
 
