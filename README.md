@@ -124,7 +124,7 @@ A refusal has a code in `error`, and a `message`:
 | 422 | `widths_mismatch`, `lengths_mismatch` or `off_reel` |
 | 507 | The memory or the disk is full |
 
-A shipment that's refused for lack of memory gets 507, and its roll stays in stock. Once there's no room even for a flag, a server with dozens of requests at once is overloaded too. Any of them may then get 503 or no reply, or 500 `unsure`, which may have been saved, so look before you send it again.
+A shipment that's refused for lack of memory gets 507, and its roll stays in stock. **That needs a memory limit of at least eight times the size of the program's file,** so give it 128 MB or more. With much less, the log warns at startup, and once the memory is full any request may get 503, no reply, or 500 `unsure`. The last two may have been saved, so look before you send one again.
 
 ## What's proved and what's tested
 **Proved for every route,** including any that's added later:

@@ -2,7 +2,6 @@
 // data, rules.stet checks each change to it, and access.stet says who may do what.
 
 import cores
-import error
 import settings
 import system
 import server/config
@@ -29,20 +28,6 @@ fn add_routes(edit router: http.Router<Text>, staff_file: Path) {
   router.background(() => staff.watch(staff_file))
 }
 
-// The store refuses a shipment with 507 when memory is full. At the very end of the reserve, the
-// runtime may stop it before it gets there, which the library would report as 503.
-fn refusal(request: http.Request, failure: error.Error) -> http.Response {
-  if request.route() == "/rolls/:id/ship"
-      and failure.status == 503
-      and failure.cause is :no_memory
-      and failure.had_no_effect() {
-    full = error.new(507, code: "memory")
-    return http.coded_errors(request, error.with_client_message(full, "there's no room to save it"))
-  }
-
-  http.coded_errors(request, failure)
-}
-
 fn main() {
   // Only the health check is open to someone who hasn't signed in.
   claim before http.Router.adds(_, route, _) {
@@ -65,7 +50,7 @@ fn main() {
         port,
         http_config,
         request => access.sign_in(request, staff_file),
-        refusal,
+        http.coded_errors,
         router => add_routes(edit router, staff_file),
         store: database.upkeep(),
       )

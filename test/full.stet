@@ -7,6 +7,10 @@ import web
 
 const roll_count = 200
 
+// With less than eight times the size of the program's file, the runtime may stop a request before
+// the store can refuse it with 507.
+const memory_limit: Setting = "128M"
+
 data Strip { kind: Text = "roll", width_mm: Int = 1, customer: Text }
 data Section { length_mm: Int = 1, strips: List<Strip> }
 data Layout is Json { sections: List<Section> }
@@ -20,6 +24,7 @@ data NewDefect is Json {
   description: Text = "hole",
 }
 
+data NewSize is Json { width_mm: Int, length_mm: Int }
 data NewRelease is Json { roll: Text, reason: Text = "sound" }
 data Row { id: Text }
 data Cut is Json { rolls: List<Row> }
@@ -150,6 +155,7 @@ fn flag_until_refused(clerk: web.Client, edit free_rolls: List<Row>) {
             flagged = post(inspector, "/reels/{reel}/defects", json.encode(sent), key)
             has_shipped = ship_one(clerk, edit free_rolls)
             if flagged.status != 201 {
+              ensure(flagged.status >= 500, "flags run out of memory, and not into another limit")
               ensure(not has_shipped, "shipping stops first, but flag {count} got {flagged.status}")
               return
             }
@@ -185,7 +191,7 @@ fn main() {
       """,
   )
 
-  var server = start("32M")
+  var server = start(memory_limit)
   (planner, inspector, clerk) = (client("planner"), client("inspector"), client("clerk"))
   strips = List.filled(roll_count, Strip { customer: "x".repeat(100) })
   layout = json.encode(Layout { sections: [Section { strips }] })
@@ -224,10 +230,22 @@ fn main() {
     "a release can't use the room that's kept for flags",
   )
 
+  ensure(
+    status_of(planner, "/reels/{largest_reel.id}/corrections", json.encode(NewSize {
+      width_mm: 1,
+      length_mm: 1,
+    })) == 507,
+    "a correction can't use the room that's kept for flags",
+  )
+
+  ensure(
+    clerk.get_json<Reel>("/reels/{largest_reel.id}") == largest_reel,
+    "the reel keeps its size",
+  )
+
   flag_until_refused(clerk, edit free_rolls)
 
-  // At the very end of the reserve, the runtime may stop a shipment before the store can refuse it.
-  // That's rare for a small request, and common for a large one.
+  // Large requests are the first that the runtime would stop at the very end of the reserve.
   for padding in 0..65_000 by 250 { _ = ship_one(clerk, edit free_rolls, padding) }
   ensure(exec.stop(server, :term, 10s) is :exited(0), "the server stops cleanly")
 

@@ -22,6 +22,9 @@ data Layout is Json {
 }
 
 data Reel is Json { id: Text, width_mm: Int, length_mm: Int }
+data NewSize is Json { width_mm: Int, length_mm: Int }
+data Correction { was_width_mm: Int }
+data Corrected is Json { width_mm: Int, corrections: List<Correction> }
 data NewDefect is Json { across_mm: Int, along_mm: Int, description: Text }
 data Row is Json { id: Text }
 data Roll is Json { id: Text, status: Text, held_by: List<Text> }
@@ -81,6 +84,12 @@ fn main() {
     }
   })
 
+  // Each correction has to look at all of those defects, and the last restores the reel's size.
+  for less in reverse 0..10 {
+    size = NewSize { width_mm: side - less, length_mm: side }
+    _ = planner.post_json<Row>("/reels/BIG/corrections", at_length(size))
+  }
+
   began = Clock.monotonic()
   slit = Layout { sections: [Section { length_mm: side, strips: strips(roll_count, roll_width) }] }
   rolls = planner.post_json<Cut>("/reels/BIG/cut", at_length(slit)).rolls
@@ -106,6 +115,8 @@ fn main() {
 
   _ = exec.stop(server, :kill, 0s)
   server = start()
+  reel = clerk.get_json<Corrected>("/reels/BIG")
+  ensure(reel.width_mm == side and reel.corrections.size == 10, "the corrections are kept")
   saved = clerk.get_json<Cut>("/reels/BIG/cut").rolls
   ensure(saved[roll_count - 1].status == "shipped", "the shipment is kept")
   ensure(saved[1].held_by == rolls[1].held_by[1..], "the other defects still hold the roll")
