@@ -111,6 +111,7 @@ pub State is saved_state.Stored {
       proved require if before.is_balanced() { after.is_balanced() }
       proved require if before.is_balanced() { adds_up }
       proved require if before.has_no_stray_release() { after.has_no_stray_release() }
+      proved require if before.has_no_stray_defect() { after.has_no_stray_defect() }
     }
 
     by_right_job = reels.all_changes(before.reels, (_, _, _) => tx.role == Job.planner.role)
