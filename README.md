@@ -1,6 +1,6 @@
 # Parent Reel Slitting Register
 
-An HTTP service that records how paper reels are cut into customer rolls, and holds exactly the rolls that contain a flagged defect. Planners record cuts, inspectors flag and clear defects and release the rolls that prove sound, and shipping clerks ship the rolls that are free.
+An HTTP service that records how paper reels are cut into customer rolls, and holds exactly the rolls that contain a flagged defect. Planners register reels, correct their sizes and record cuts, inspectors flag and clear defects and release the rolls that prove sound, and shipping clerks ship the rolls that are free.
 
 ## Running it
 Each line of staff.txt has a name, a role and a token. Role 1 is a planner, 2 an inspector and 3 a shipping clerk. A token can be written as `sha256:` and its hash in hex.
@@ -12,7 +12,7 @@ Each line of staff.txt has a name, a role and a token. Role 1 is a planner, 2 an
 
 It listens on 127.0.0.1:8080 and saves the register in data/. To change that, set `HOST`, `PORT`, `HOSTS` (the names that it's called by), `DATA` or `STAFF_FILE`. It speaks plain HTTP, so put it behind a proxy with TLS before you open it to a network.
 
-After the first write, set `DATA_THERE=1`, or a wrong folder starts an empty register. Back that folder up, since it's the only copy. A register from before defects had a size opens as it is, but once it has a new defect or a release, the older build refuses it. The whole register is also kept in memory, at about 130 MB for a million rolls, and takes no more reels, cuts or releases once it has used three quarters of the machine's, or of `STET_MEMORY`. Defects can still be flagged then, for as long as rolls can ship. If there's no room for a flag's whole description, its first 30 characters are kept, and the reply shows that.
+After the first write, set `DATA_THERE=1`, or a wrong folder starts an empty register. Back that folder up, since it's the only copy. A register from an older build opens as it is, but that build refuses it once it has something new to it, such as a correction. The whole register is also kept in memory, at about 130 MB for a million rolls, and takes no more reels, corrections, cuts or releases once it has used three quarters of the machine's, or of `STET_MEMORY`. Defects can still be flagged then, for as long as rolls can ship. If there's no room for a flag's whole description, its first 30 characters are kept, and the reply shows that.
 
 This slits a reel into two rolls, flags a hole in the first, and lists the one that's still free:
 
@@ -64,6 +64,23 @@ A piece includes its `from` and not its `to`, however it was listed. So **a defe
 
 A defect runs from where it begins toward the reel's back edge and end, and all of it has to be on the reel. It too includes where it begins and not where it ends. It holds every roll that shares a position with it, and none that only borders it.
 
+## Correcting a reel
+Until a reel is cut, a planner can correct its size, up to 10 times. Send both measurements, even if just one has changed. This needs the `as` from above:
+
+    as $PAT /reels -d '{"id": "R-1044", "width_mm": 2500, "length_mm": 8000000}'
+    as $PAT /reels/R-1044/corrections -d '{"width_mm": 2480, "length_mm": 7950000}'
+
+The reply is the reel. Its `corrections` has each size that was replaced, oldest first:
+
+    {"id": "R-1044", "width_mm": 2480, "length_mm": 7950000, "is_cut": false,
+     "registered": {"by": "pat", "at": "2027-01-06T08:00:00.000Z"},
+     "corrections": [{"was_width_mm": 2500, "was_length_mm": 8000000,
+                      "corrected": {"by": "pat", "at": "2027-01-06T09:30:00.000Z"}}]}
+
+Its cut then has to add up to the new size. Positions still count from its front edge and start, so its defects stay where they were flagged.
+
+A correction is refused for the first of these that applies: 404 if the reel is unknown, `already_cut`, `unchanged`, `too_many_corrections`, and `defect_off_reel` if any part of one of its defects, open or cleared, would be off the reel. That last one says how small the reel can be. Correct it no further than that, and record the paper that isn't there as trim.
+
 ## Streaks, bands and releases
 This flags a streak that's 20 mm wide and 3 km long, and slits its reel right through it, so that both rolls are held. It needs the `as` from above.
 
@@ -95,6 +112,7 @@ A release is refused for the first of these that applies: 404 if the defect or t
 | Route | Who | What it does |
 |-|-|-|
 | `POST /reels` | Planner | Registers a reel. Its `id` has up to 40 capital letters, digits and hyphens |
+| `POST /reels/:id/corrections` | Planner | Gives an uncut reel a new `width_mm` and `length_mm` |
 | `POST /reels/:id/cut`, `POST /rolls/:id/cut` | Planner | Records a cut, and returns its `rolls` and `trim` |
 | `POST /reels/:id/defects` | Inspector | Flags a defect that begins at `across_mm` and `along_mm`. Its `width_mm` and `length_mm` are 1 if left out |
 | `POST /defects/:id/clear` | Inspector | Clears it |
@@ -120,7 +138,7 @@ A refusal has a code in `error`, and a `message`:
 |-|-|
 | 400, 401, 404 | A bad field, no valid token, or nothing there |
 | 403 | `wrong_role` |
-| 409 | `held`, `not_held`, `already_cut`, `already_shipped`, `already_cleared`, `reel_exists` or `too_many_defects` |
+| 409 | `held`, `not_held`, `already_cut`, `already_shipped`, `already_cleared`, `reel_exists`, `too_many_defects`, `unchanged`, `too_many_corrections` or `defect_off_reel` |
 | 422 | `widths_mismatch`, `lengths_mismatch` or `off_reel` |
 | 507 | The memory or the disk is full |
 
@@ -131,9 +149,10 @@ A shipment that's refused for lack of memory gets 507, and its roll stays in sto
 - The saved rolls and trim of each cut fill what was cut, with no gap or overlap, and no roll comes from something that wasn't cut.
 - However many generations there are, each position on a reel that has been cut is in stock, shipped or trim, exactly once.
 - A held roll doesn't ship.
-- A new defect is open, and all of it lies on a reel that's in the register.
+- A new defect is open. All of each defect lies on a reel that's in the register, however that reel is corrected.
 - A new release is of an uncut roll that its defect held.
-- No record is removed or rewritten. A reel can only be cut, a roll cut or shipped, and a defect cleared, each just once. A release never changes.
+- A reel's size changes only before it's cut, and only along with a new correction, which has the size that it replaced, who changed it and when.
+- Apart from that size, no record is removed or rewritten. A reel can only be cut, a roll cut or shipped, and a defect cleared, each just once. A release or a correction never changes.
 - Only `GET /healthz` is open to someone who hasn't signed in.
 
 **Proved of each step:**
@@ -141,6 +160,7 @@ A shipment that's refused for lack of memory gets 507, and its roll stays in sto
 | Step | It's accepted exactly when | It then saves |
 |-|-|-|
 | Registering | The id is new | An uncut reel of that width and length |
+| Correcting | The reel is uncut, has another size and fewer than 10 corrections, and all of its defects fit the new size | The new size and one correction, and nothing else |
 | Cutting | The reel is uncut or the roll is in stock, and the lengths and widths add up exactly | Just the layout's rolls and trim, each where the layout lists it, counting from the end and the edge that it states, with its size, kind and customer, and changes no defect, release or other roll |
 | Flagging | All of it is on the reel, which has fewer than 10,000 open defects | An open defect of that position and size, which holds every roll that shares a position with it, and changes no other |
 | Releasing | The defect holds the roll, which hasn't been cut | The release, with its reason and its inspector, and nothing else |
@@ -157,11 +177,11 @@ Each of those routes gives its step the ids, the measurements, the directions an
 
 **Where the proofs stop:**
 - They take the store's tables and the HTTP library on trust, and say nothing of a request that panics or runs out of time, memory or disk.
-- The first two rules, and that every release names a defect in the register, are proved to hold in a new register, and to be kept by every change. What's proved of a new defect's holds, and of where a release stops, rests on them. Nothing reads through a data folder to confirm them, as after it's been edited by hand.
+- The first two rules, that every defect lies on its reel, and that every release names a defect in the register, are proved to hold in a new register, and to be kept by every change. What's proved of a new defect's holds, and of where a release stops, rests on them. Nothing reads through a data folder to confirm them, as after it's been edited by hand.
 - They're about what a step accepts and saves. Reading the request, the limits and defaults of its fields, which refusal it gets, committing the change and the rest of the reply are only tested.
 
 **Checked at every change,** which isn't saved if it fails:
 - The change is made by someone whose job it is. This isn't proved.
-- As a second defense, that each new cut adds up, and the four rules above on shipping, new defects, new releases and rewriting. The check on cuts is proved to pass exactly the pieces that fill their source. It looks at everything that the change cut or added a roll to, given the list of changed rows, which is itself checked on every call.
+- As a second defense, that each new cut adds up, and the five rules above on shipping, defects, new releases, corrections and rewriting. The check on cuts is proved to pass exactly the pieces that fill their source. It looks at everything that the change cut or added a roll to, given the list of changed rows, which is itself checked on every call.
 
-**Only tested:** which token is whose, following edits to the staff file, that ids sort by age, the order of lists and their pages, opening a register from before defects had a size, refusing unknown parameters, staff acting at once, that flags are accepted for as long as rolls can ship when memory is full, and surviving crashes and disk faults. src/model.tests compares the server with a model that cuts up grids of paper squares from either end and edge and hands releases down to the pieces, under generated work and searches, and under every combination of filters, page by page. test/largest.stet runs the largest input through the built server, test/most_holds.stet has 10,000 defects hold each of 2,000 rolls, and test/full.stet fills its memory.
+**Only tested:** which token is whose, following edits to the staff file, that ids sort by age, the order of lists and their pages, that a reel shows all of its corrections in order, opening a register from an older build, refusing unknown parameters, staff acting at once, that flags are accepted for as long as rolls can ship when memory is full, and surviving crashes and disk faults. src/model.tests compares the server with a model that resizes and cuts up grids of paper squares from either end and edge and hands releases down to the pieces, under generated work and searches, and under every combination of filters, page by page. test/largest.stet runs the largest input through the built server, test/most_holds.stet has 10,000 defects hold each of 2,000 rolls, and test/full.stet fills its memory.
