@@ -146,13 +146,13 @@ A shipment that's refused for lack of memory gets 507, and its roll stays in sto
 
 ## What's proved and what's tested
 **Proved for every route,** including any that's added later:
-- The saved rolls and trim of each cut fill what was cut, with no gap or overlap, and no roll comes from something that wasn't cut.
-- However many generations there are, each position on a reel that has been cut is in stock, shipped or trim, exactly once.
+- Each cut adds up: its saved rolls and trim fill what was cut, with no gap or overlap. No roll comes from something that wasn't cut.
+- No paper is lost or used twice. However many generations there are, each position on a reel that has been cut is in stock, shipped or trim, exactly once.
 - A held roll doesn't ship.
 - A new defect is open. All of each defect lies on a reel that's in the register, however that reel is corrected.
-- A new release is of an uncut roll that its defect held.
-- A reel's size changes only before it's cut, and only along with a new correction, which has the size that it replaced, who changed it and when.
-- Apart from that size, no record is removed or rewritten. A reel can only be cut, a roll cut or shipped, and a defect cleared, each just once. A release or a correction never changes.
+- A roll is released only if it's uncut, and only from a defect that holds it.
+- A reel's size changes only before it's cut. Each change saves a correction, with the old size, who changed it and when.
+- No record is ever removed. Apart from a reel's size, the only changes to one are that a reel is cut, a roll is cut or shipped, or a defect is cleared, each just once.
 - Only `GET /healthz` is open to someone who hasn't signed in.
 
 **Proved of each step:**
@@ -161,27 +161,30 @@ A shipment that's refused for lack of memory gets 507, and its roll stays in sto
 |-|-|-|
 | Registering | The id is new | An uncut reel of that width and length |
 | Correcting | The reel is uncut, has another size and fewer than 10 corrections, and all of its defects fit the new size | The new size and one correction, and nothing else |
-| Cutting | The reel is uncut or the roll is in stock, and the lengths and widths add up exactly | Just the layout's rolls and trim, each where the layout lists it, counting from the end and the edge that it states, with its size, kind and customer, and changes no defect, release or other roll |
-| Flagging | All of it is on the reel, which has fewer than 10,000 open defects | An open defect of that position and size, which holds every roll that shares a position with it, and changes no other |
+| Cutting | The reel is uncut or the roll is in stock, and the lengths and widths add up exactly | Just the layout's rolls and trim, each where the layout lists it, counting from the end and the edge that it states, with its size, kind and customer, and it changes no defect, release or other roll |
+| Flagging | All of it is on the reel, which has fewer than 10,000 open defects | An open defect of that position and size, which holds every roll that shares a position with it. No other defect changes |
 | Releasing | The defect holds the roll, which hasn't been cut | The release, with its reason and its inspector, and nothing else |
-| Clearing | The defect is open | That it's cleared, so that it holds nothing, and changes no other |
-| Shipping | The roll is in stock, and nothing holds it | That it has shipped, and changes no other roll |
+| Clearing | The defect is open | That it's cleared, so that it holds nothing. No other defect changes |
+| Shipping | The roll is in stock, and nothing holds it | That it has shipped. No other roll changes |
 
 Each of those routes gives its step the ids, the measurements, the directions and the reason that it read from the request. A flag's description is shortened only after the whole one has been refused with 507.
 
 **Proved of holds and lists:**
-- A roll's `hold_count` counts exactly the open defects of its reel that share a position with its recorded bounds, except those that it, or a roll that it came from in any generation, was released from. `held_by` has the first 20 of them by id. `is_held`, `can_ship` and shipping go by all of them.
-- A release lifts its own defect's hold on its roll and on the rolls that come from that one, and no other hold. Those all lie inside its roll, and no other roll that's already in the register is freed.
-- An `overlap` is worked out as just the positions that are in both areas. Which defects a roll's list shows, and that it passes the right two areas, are only tested.
-- The filters on `GET /rolls` accept a roll exactly when it meets all of them, and no such roll is outside the reel or the status that the search narrows itself to. Walking those rolls and dividing them into pages is only tested.
+- A roll is held by exactly the open defects of its reel that share a position with it, unless it was released from them, or came from a roll that was. `hold_count` counts them, and `held_by` has the first 20 by id. `is_held`, `can_ship` and shipping go by all of them.
+- A release lifts its own defect's hold on its roll and on the rolls that come from that one, and no other hold. So it frees no paper outside its roll.
+- The arithmetic for an `overlap` gives just the positions that two areas share. That `GET /rolls/:id/defects` lists the right defects, each with its own overlap, is only tested.
+- The filters on `GET /rolls` accept a roll exactly when it meets all of them, and narrowing the search to one reel or status loses no match. That the pages then show every match is only tested.
 
 **Where the proofs stop:**
+- They're about what was recorded, and not the paper itself. A wrong measurement or direction holds the wrong roll, and a flag that was refused holds nothing.
 - They take the store's tables and the HTTP library on trust, and say nothing of a request that panics or runs out of time, memory or disk.
-- The first two rules, that every defect lies on its reel, and that every release names a defect in the register, are proved to hold in a new register, and to be kept by every change. What's proved of a new defect's holds, and of where a release stops, rests on them. Nothing reads through a data folder to confirm them, as after it's been edited by hand.
+- They start from an empty register, and show that every change keeps it sound. Nothing confirms that a data folder is still sound when it's opened. If it was edited by hand, its cuts may not add up, a defect may be off its reel, and holds and releases may be wrong.
 - They're about what a step accepts and saves. Reading the request, the limits and defaults of its fields, which refusal it gets, committing the change and the rest of the reply are only tested.
 
-**Checked at every change,** which isn't saved if it fails:
-- The change is made by someone whose job it is. This isn't proved.
-- As a second defense, that each new cut adds up, and the five rules above on shipping, defects, new releases, corrections and rewriting. The check on cuts is proved to pass exactly the pieces that fill their source. It looks at everything that the change cut or added a roll to, given the list of changed rows, which is itself checked on every call.
+**Checked at every change.** A change that fails a check isn't saved.
+- Only planners register, correct and cut, only inspectors flag, clear and release, and only clerks ship. This isn't proved.
+- As a second defense, the proved rules on cuts adding up, shipping, defects, releases, corrections and changing a record are checked too.
 
-**Only tested:** which token is whose, following edits to the staff file, that ids sort by age, the order of lists and their pages, that a reel shows all of its corrections in order, opening a register from an older build, refusing unknown parameters, staff acting at once, that flags are accepted for as long as rolls can ship when memory is full, and surviving crashes and disk faults. src/model.tests compares the server with a model that resizes and cuts up grids of paper squares from either end and edge and hands releases down to the pieces, under generated work and searches, and under every combination of filters, page by page. test/largest.stet runs the largest input through the built server, test/most_holds.stet has 10,000 defects hold each of 2,000 rolls, and test/full.stet fills its memory.
+**Only tested:** which token is whose, following edits to the staff file, that ids sort by age, the order of lists and their pages, that a reel shows all of its corrections in order, opening a register from an older build, refusing unknown parameters, staff acting at once, that flags are accepted for as long as rolls can ship when memory is full, and surviving crashes and disk faults.
+
+src/model.tests gives generated work to the server and to a model that cuts up grids of paper squares, and compares their answers, including every combination of filters, page by page. test/largest.stet runs the largest input through the built server, test/most_holds.stet has 10,000 defects hold each of 2,000 rolls, and test/full.stet fills its memory.
