@@ -24,3 +24,30 @@ Each of these was seen, and none breaks a written rule, except perhaps the last.
 - **Storage:** Killing it under load and retrying by key, a second server on one folder, a journal that was cut short, damaged or missing (it refuses to start), and both older registers in test/, through a link.
 - **Size:** A million rolls with 100,000 defects, five reels with 10,000 defects on each of 2,000 rolls, and 10,000 generations. No request by itself took over 1.2 s.
 - **Not tried:** A full disk, and a clock that's set back.
+
+## 2027-01-06, at 5e254ba
+This looked where the review above didn't. The code is the same, so its findings still stand. There's one more minor bug, and no lost data, panic or way round a role was found.
+
+### Bug: a shipment with an `Idempotency-Key` is refused for memory as early as a reel is
+- **Input:** Start with `STET_MEMORY=512M`. Cut reel `R-1042` into 100 rolls, each 1,200 by 8,000,000 and for `Acme`. Then register reels and cut each into 200 rolls with 100-character customers, until `POST /reels` gets 507 fifty times in a row (about 8,500 reels). As a clerk, send `POST /rolls/ID/ship` for each Acme roll, with a new UUID as its key.
+- **Right answer:** 200. NOTES.md says that reels are "refused first, then shipments", and README.md says to send a key so as to retry safely.
+- **What it did:** 507, 100 times in 100. Each roll then shipped with 200 when it was sent without the key. At 128 MB it went the same way, even with a key of two characters.
+- **Harm:** A mill whose clients use keys gets no time in which reels have stopped but rolls still ship, and nothing says that dropping the key would help. A refused roll stays in stock, and flags with keys still got 201.
+
+### For the owner to decide
+Each of these was seen, and none breaks a written rule.
+1. **A release that's sent to the wrong route clears the whole defect.** Flag a streak over two rolls, and send `{"roll": "FIRST", "reason": "sound"}`, with the first one's id, to `POST /defects/ID/clear`. It gets 200, the body is ignored, and the second roll ships. Shipping ignores its body too, so `{"dry_run": true}` ships the roll. Should they refuse unknown fields, as a cut does?
+2. **A direction in a cut's URL is ignored, and the wrong roll is held.** On a reel 100 long with a hole at 99 along, send two sections of 50 to `POST /reels/ID/cut?sections_from=end`. It gets 201 and is laid out from the start, so the first roll, which has the hole, ships. README.md does put the direction in the body. Should writes refuse unknown parameters, as lists do?
+3. **A staff line in the wrong order makes the name a token.** With `TOKEN 2 x`, `Bearer x` can flag defects, and the log shows TOKEN. Should a token that short make the file invalid?
+4. **With memory full, a defect may not clear if the request has a key.** With a description of 1,000 `x`, 19 clearings in 20 got 507. All that had no key got 200. Neither README.md nor NOTES.md says when clearing stops.
+5. **After 100,000 keys in a day, an inspector's next flag with a key gets 429, and its roll ships.** Only a scanner would send that many. The message is just `too_many`, and README.md gives neither the limit nor 429. A flag without a key still gets 201.
+
+### What else was tried, on the built server
+- **Clock:** The server's clock set back an hour, 400 days and to 1970, and forward ten years, with and without a kill. Defects, corrections and releases kept their order, and a removed token still stopped working.
+- **Disk:** "No space" injected into its writes and syncs, and I/O errors into its syncs. Writes got 507 or 503 while `/healthz` stayed 200. Once the fault ended, retries by key were saved once, and outlasted a kill.
+- **Backups:** 180 copies of data/ made with `cp -a` during writes, 20 of them while the store was rewriting its files. Each opened, and had the last cut that was confirmed before it. `DATA_THERE=1` refuses a missing or empty folder.
+- **Going back:** Builds of 2aa68e9 and fd03a1e refuse a register with a correction, and the second also one with a streak or a release. They open the others, and today's build then shows the same reels, rolls and defects. A key from before an upgrade still gets its first reply.
+- **HTTP:** Chunked, pipelined and cut-off requests, doubled headers, wrong methods, odd queries, misplaced fields in a layout, keys of up to 20,000 bytes, and a cursor across a restart.
+- **Staff:** Hashed tokens, a hash sent as the token, shared tokens and names, 20,000 wrong guesses, and removing a token while nobody reads the log.
+- **Load:** Flags and shipments took under 0.1 s while 64 callers searched 6,000 rolls with 10,000 holds each. Correcting a reel with 50,000 cleared defects, and cutting a roll with 10,000 releases into 2,000, each took under 0.2 s.
+- **Not tried:** A disk that really fills, where a small write might fit after a larger one didn't.
