@@ -1,8 +1,9 @@
 // A write refuses whatever was sent with it that it would otherwise ignore.
+import json
 import server/scenarios { Reply }
 import ./mill {
-  add_reel, clear, clerk, cut, flag_patch, inspector, refusal, release, release_json, roll,
-  roll_ids, section, ship, with_server,
+  add_reel, clear, clerk, cut, every_write, signed_in, flag_patch, inspector, refusal, release,
+  release_json, roll, roll_ids, section, ship, with_server,
 }
 
 with scenarios
@@ -32,5 +33,65 @@ test "a release that's sent to /clear clears nothing, and a dry run ships nothin
     expect clerk().post(shipping, `{}`).text_at("status") == "shipped"
     expect clear(streak).status() == 200
     expect clerk().call_with_bytes("POST", "/rolls/{ids[1]}/ship", []).status() == 200
+  })
+}
+
+// All that the register shows.
+fn register() -> List<Text> {
+  var paths: List<Text> = ["/reels", "/rolls"]
+  for reel in roll_ids(clerk().get("/reels"), "items") {
+    paths.push("/reels/{reel}/defects")
+    for defect in roll_ids(clerk().get("/reels/{reel}/defects"), "items") {
+      paths.push("/defects/{defect}/releases")
+    }
+  }
+
+  paths.map(path => clerk().get(path).body)
+}
+
+table Value | json: Str {
+  null      | "null"
+  boolean   | "false"
+  number    | "0"
+  text      | `""`
+  list      | "[]"
+  object    | `{}`
+}
+
+test "no write is saved with a field that it doesn't have, at any depth" (
+  other: Text,
+  value: Value,
+) {
+  name = "{other.first_bytes(30)}x"  // No field's name ends in an x.
+  field = "{json.quote(name)}:{value.json}"
+  with_server(() => {
+    for (who, path, given) in every_write() {
+      (before, body) = (register(), if given.is_empty() { `{}` } else { given[..] })
+      for at, byte in body.bytes {
+        if byte != '{' { continue }
+        (head, rest) = (body[..at + 1], body[at + 1..])
+        comma = if rest == "}" { "" } else { "," }
+        expect unknown_name(signed_in(who).post(path, "{head}{field}{comma}{rest}")).ends_with(name)
+      }
+
+      expect register() == before
+      expect signed_in(who).post(path, body).status() is 200 | 201
+    }
+  })
+}
+
+test "no write is saved with a body that isn't one JSON object, whatever type it's sent as" {
+  with_server(() => {
+    for (who, path, body) in every_write() {
+      before = register()
+      for other in ["[]", `[{}]`, "null", "0", `""`, " ", "hello", "x=1", `{`, `{}{"x":1}`] {
+        for body_type in [scenarios.BodyType.json, :form, :text, :bytes] {
+          expect signed_in(who).post(path, other, body_type).status() == 400
+        }
+      }
+
+      expect register() == before
+      expect signed_in(who).post(path, body).status() is 200 | 201
+    }
   })
 }

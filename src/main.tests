@@ -4,30 +4,16 @@ import server/access_test { Customer }
 import server/request_search
 import server/scenarios { Reply, anonymous, wait, write_file }
 import ./mill {
-  add_reel, clear, clerk, correct, cut, flag, flag_patch, four_rolls, inspector, layout_json,
-  planner, reel_json, release, release_json, roll, roll_ids, section, ship, signed_in, size_json,
-  sizes, with_server,
+  add_reel, clear, clerk, correct, cut, every_write, flag, flag_patch, four_rolls, inspector,
+  layout_json, planner, reel_json, release, release_json, roll, roll_ids, section, ship, signed_in,
+  size_json, sizes, with_server,
 }
 
 with scenarios
 
 test "each write is for one job, and every route needs a token" {
   with_server(() => {
-    _ = add_reel("WHOLE")
-    ids = four_rolls("R-1")
-    defect = flag("R-1", 50, 400).text_at("id")
-    writes = [
-      ("pat", "/reels", reel_json("R-2")),
-      ("pat", "/reels/R-2/corrections", size_json(100, 999)),
-      ("pat", "/reels/WHOLE/cut", layout_json([section(1000, [roll(100)])])),
-      ("pat", "/rolls/{ids[0]}/cut", layout_json([section(400, [roll(40)])])),
-      ("ida", "/reels/R-1/defects", Text(`{"across_mm":1,"along_mm":1}`)),
-      ("ida", "/defects/{defect}/releases", release_json(ids[3])),
-      ("ida", "/defects/{defect}/clear", ""),
-      ("cleo", "/rolls/{ids[1]}/ship", ""),
-    ]
-
-    for (allowed, path, body) in writes {
+    for (allowed, path, body) in every_write() {
       expect anonymous().post(path, body).status() == 401
       for name in ["pat", "ida", "cleo"] {
         if name != allowed { expect signed_in(name).post(path, body).status() == 403 }
@@ -36,6 +22,8 @@ test "each write is for one job, and every route needs a token" {
       expect signed_in(allowed).post(path, body).status() is 200 | 201
     }
 
+    ids = roll_ids(clerk().get("/reels/R-1/cut"))
+    defect = clerk().get("/reels/R-1/defects").text_at("items.0.id")
     for path in [
       "/reels",
       "/reels/R-1",

@@ -1,6 +1,6 @@
 // What the scenes share: the real server on a simulated machine, and its staff.
 import json
-import server/scenarios { Reply, TestClient, as_user }
+import server/scenarios { Reply, TestClient, as_user, served_routes }
 import ./main
 import ./slitting { Section, Strip }
 
@@ -146,4 +146,26 @@ pub fn four_rolls(reel: Str) -> List<Text> {
   _ = add_reel(reel)
   strips = [trim(10), roll(40), roll(50)]
   roll_ids(cut("/reels/{reel}", [section(400, strips), section(600, strips)]))
+}
+
+// Sets up a request for each write, as who sends it, its path and its body. Sent in this order,
+// they all succeed.
+pub fn every_write() -> List<(Text, Text, Text)> {
+  _ = add_reel("WHOLE")
+  ids = four_rolls("R-1")
+  defect = flag("R-1", 50, 400).text_at("id")
+  writes: List<(Text, Text, Text)> = [
+    ("pat", "/reels", reel_json("R-2")),
+    ("pat", "/reels/R-2/corrections", size_json(100, 999)),
+    ("pat", "/reels/WHOLE/cut", layout_json([section(1000, [roll(100)])])),
+    ("pat", "/rolls/{ids[0]}/cut", layout_json([section(400, [roll(40)])])),
+    ("ida", "/reels/R-1/defects", `{"across_mm":1,"along_mm":1}`),
+    ("ida", "/defects/{defect}/releases", release_json(ids[3])),
+    ("ida", "/defects/{defect}/clear", ""),
+    ("cleo", "/rolls/{ids[1]}/ship", ""),
+  ]
+
+  // A write that's added later has to be listed here too.
+  expect writes.size == served_routes().count(((method, _)) => method != "GET")
+  writes
 }
