@@ -130,6 +130,8 @@ A roll's `status` is `in_stock`, `cut` or `shipped`. Its `hold_count` counts the
 
 A list returns `items` and `next`. Pass `next` as `from` for the following page, and set a page's size with `limit`, up to 200. A page of large items may be shorter, so go on until `next` is null. A list refuses any parameter that it doesn't have.
 
+A write refuses any field that it doesn't have with 400 `unknown_name`, which names it in `field`. Clearing and shipping take no body, or `{}`.
+
 To retry a write safely, send it with an `Idempotency-Key` header. For a day, a repeat gets the first reply, with the holds as they were then, or 409 `already_done` if that reply was too large to keep.
 
 A refusal has a code in `error`, and a `message`:

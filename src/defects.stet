@@ -6,6 +6,7 @@ import server/http { Created, Reply, Request, Response, SignedIn }
 import server/verbs { Verbs }
 import ./access { Inspector }
 import ./holds { Holds }
+import ./inputs { NoFields }
 import ./paging { Page, PageQuery }
 import ./paper { Extent, Offset, Position, Span }
 import ./state { database, Defect, Roll, Stamp, State }
@@ -131,9 +132,16 @@ fn save_flag(
   })
 }
 
-fn clear_defect(inspector: Inspector, request: Request, id: Str) -> Response {
+fn clear_defect(
+  inspector: Inspector,
+  request: Request,
+  id: Str,
+  body: http.Body,
+  fields: http.Later<NoFields>,
+) -> Response {
   claim before State.clear_defect(_, _, cleared) { cleared == id }
 
+  inputs.check_no_fields(body, fields)
   database.write(request, inspector.caller, (state, tx) => {
     state.clear_defect(tx, id)
     http.json_of(200, view(id, state.defect(id)))

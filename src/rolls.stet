@@ -4,6 +4,7 @@ import server/http { Request, Response, SignedIn }
 import server/verbs { Verbs }
 import ./access { Clerk }
 import ./holds { Holds }
+import ./inputs { NoFields }
 import ./paper { Span }
 import ./state { database, Roll, Stamp, State, Status }
 
@@ -71,9 +72,16 @@ fn show(_: SignedIn<Text>, request: Request, id: Str) -> RollView {
   database.read(request, state => view_one(state, id))
 }
 
-fn ship_roll(clerk: Clerk, request: Request, id: Str) -> Response {
+fn ship_roll(
+  clerk: Clerk,
+  request: Request,
+  id: Str,
+  body: http.Body,
+  fields: http.Later<NoFields>,
+) -> Response {
   claim before State.ship_roll(_, _, shipped) { shipped == id }
 
+  inputs.check_no_fields(body, fields)
   database.write(request, clerk.caller, (state, tx) => {
     state.ship_roll(tx, id)
     http.json_of(200, view_one(state, id))
