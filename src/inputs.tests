@@ -2,8 +2,8 @@
 import json
 import server/scenarios { Reply }
 import ./mill {
-  add_reel, clear, clerk, cut, every_write, signed_in, flag_patch, inspector, refusal, release,
-  release_json, roll, roll_ids, section, ship, with_server,
+  add_reel, clear, clerk, cut, every_write, signed_in, flag, flag_patch, inspector, layout_json,
+  planner, refusal, release, release_json, roll, roll_ids, section, ship, with_server,
 }
 
 with scenarios
@@ -28,11 +28,30 @@ test "a release that's sent to /clear clears nothing, and a dry run ships nothin
     expect release(streak, ids[0]).status() == 201
 
     expect unknown_name(clerk().post(shipping, `{"dry_run": true}`)) == "dry_run"
+    expect unknown_name(clerk().post("{shipping}?dry_run=true", "")) == "dry_run"
     for body in ["[]", "hello"] { expect clerk().post(shipping, body).status() == 400 }
     expect clerk().get("/rolls/{ids[0]}").text_at("status") == "in_stock"
     expect clerk().post(shipping, `{}`).text_at("status") == "shipped"
     expect clear(streak).status() == 200
     expect clerk().call_with_bytes("POST", "/rolls/{ids[1]}/ship", []).status() == 200
+  })
+}
+
+test "a direction in a cut's URL is refused, and so is a size in a flag's" {
+  with_server(() => {
+    _ = add_reel("B", 100, 100)
+    _ = flag("B", 0, 99)
+    halves = List.filled(2, section(50, [roll(100)]))
+    refused = planner().post("/reels/B/cut?sections_from=end", layout_json(halves, none, none))
+    expect unknown_name(refused) == "sections_from"
+    expect clerk().get("/reels/B").json_at("is_cut") == "false"
+
+    point = `{"across_mm":0,"along_mm":0}`
+    expect unknown_name(inspector().post("/reels/B/defects?width_mm=20", point)) == "width_mm"
+
+    slit = planner().post("/reels/B/cut", layout_json(halves, "end", none))
+    expect slit.status() == 201 and slit.json_at("rolls.0.along_mm") == `{"from":50,"to":100}`
+    expect slit.json_at("rolls.0.is_held") == "true" and slit.json_at("rolls.1.is_held") == "false"
   })
 }
 
