@@ -1,6 +1,6 @@
 // A write refuses whatever was sent with it that it would otherwise ignore.
 import json
-import server/scenarios { Reply }
+import server/scenarios { Reply, anonymous }
 import ./mill {
   add_reel, clear, clerk, cut, every_write, signed_in, flag, flag_patch, inspector, layout_json,
   planner, refusal, release, release_json, roll, roll_ids, section, ship, with_server,
@@ -111,6 +111,30 @@ test "no write is saved with a body that isn't one JSON object, whatever type it
 
       expect register() == before
       expect signed_in(who).post(path, body).status() is 200 | 201
+    }
+  })
+}
+
+test "no write is saved with a parameter in its URL, and 401 and 403 come first" (other: Text) {
+  drawn = other.first_bytes(30)
+  queries: List<(Text, Text)> = [
+    ("x=1", "x"),
+    ("limit=1", "limit"),
+    ("&dry_run", "dry_run"),
+    ("{drawn.percent_encode()}=", drawn),
+  ]
+
+  with_server(() => {
+    for (who, path, body) in every_write() {
+      (before, colleague) = (register(), if who == "pat" { clerk() } else { planner() })
+      for (query, name) in queries {
+        expect unknown_name(signed_in(who).post("{path}?{query}", body)) == name
+        expect anonymous().post("{path}?{query}", body).status() == 401
+        expect colleague.post("{path}?{query}", body).status() == 403
+      }
+
+      expect register() == before
+      expect signed_in(who).post("{path}?", body).status() is 200 | 201
     }
   })
 }
