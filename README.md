@@ -130,7 +130,7 @@ A roll's `status` is `in_stock`, `cut` or `shipped`. Its `hold_count` counts the
 
 A list returns `items` and `next`. Pass `next` as `from` for the following page, and set a page's size with `limit`, up to 200. A page of large items may be shorter, so go on until `next` is null. A list refuses any parameter that it doesn't have.
 
-A write refuses any field that it doesn't have with 400 `unknown_name`, which names it in `field`. Clearing and shipping take no body, or `{}`.
+A write refuses any field that it doesn't have, and any parameter in its URL, with 400 `unknown_name`, which names it in `field`. Clearing and shipping take no body, or `{}`.
 
 To retry a write safely, send it with an `Idempotency-Key` header. For a day, a repeat gets the first reply, with the holds as they were then, or 409 `already_done` if that reply was too large to keep.
 
@@ -138,7 +138,7 @@ A refusal has a code in `error`, and a `message`:
 
 | Status | Why |
 |-|-|
-| 400, 401, 404 | A bad field, no valid token, or nothing there |
+| 400, 401, 404 | A bad field or parameter, no valid token, or nothing there |
 | 403 | `wrong_role` |
 | 409 | `held`, `not_held`, `already_cut`, `already_shipped`, `already_cleared`, `reel_exists`, `too_many_defects`, `unchanged`, `too_many_corrections` or `defect_off_reel` |
 | 422 | `widths_mismatch`, `lengths_mismatch` or `off_reel` |
@@ -187,6 +187,6 @@ Each of those routes gives its step the ids, the measurements, the directions an
 - Only planners register, correct and cut, only inspectors flag, clear and release, and only clerks ship. This isn't proved.
 - As a second defense, the proved rules on cuts adding up, shipping, defects, releases, corrections and changing a record are checked too.
 
-**Only tested:** which token is whose, following edits to the staff file, that ids sort by age, the order of lists and their pages, that a reel shows all of its corrections in order, opening a register from an older build, refusing unknown parameters, staff acting at once, that flags are accepted for as long as rolls can ship when memory is full, and surviving crashes and disk faults.
+**Only tested:** which token is whose, following edits to the staff file, that ids sort by age, the order of lists and their pages, that a reel shows all of its corrections in order, opening a register from an older build, refusing unknown fields and parameters, staff acting at once, that flags are accepted for as long as rolls can ship when memory is full, and surviving crashes and disk faults.
 
 src/model.tests gives generated work to the server and to a model that cuts up grids of paper squares, and compares their answers, including every combination of filters, page by page. test/largest.stet runs the largest input through the built server, test/most_holds.stet has 10,000 defects hold each of 2,000 rolls, and test/full.stet fills its memory.

@@ -3,6 +3,7 @@ import error
 import server/auth
 import server/http { SignedIn }
 import server/verbs { NoDatabase }
+import ./inputs
 import ./staff
 
 // `role` is the number that stands for the job in the staff file. It isn't a rank.
@@ -16,18 +17,23 @@ pub fn sign_in(request: http.SignInRequest, staff_file: Path) -> auth.SignIn<Tex
   auth.by_token(request.bearer(), staff.tokens(staff_file).value)
 }
 
-fn permit(caller: SignedIn<Text>, job: Job) {
+data Write { request: http.Request }
+
+// Every write is one job's and comes through here, so this is also where its URL is checked.
+fn permit(caller: SignedIn<Text>, write: Write, job: Job) {
   if caller.role != job.role {
     fail error.forbidden("This is the {job}'s job.", code: "wrong_role")
   }
+
+  inputs.check_parameters(write.request, known: [])
 }
 
 pub check Planner { pub caller: SignedIn<Text> }
 
 pub Planner is verbs.Caller<Text> {
   checks = ["planner"]
-  fn admit(take by: SignedIn<Text>, _given: (), edit _tx: NoDatabase) -> Planner {
-    permit(by, :planner)
+  fn admit(take by: SignedIn<Text>, write: Write, edit _tx: NoDatabase) -> Planner {
+    permit(by, write, :planner)
     Planner { caller: by }
   }
 }
@@ -36,8 +42,8 @@ pub check Inspector { pub caller: SignedIn<Text> }
 
 pub Inspector is verbs.Caller<Text> {
   checks = ["inspector"]
-  fn admit(take by: SignedIn<Text>, _given: (), edit _tx: NoDatabase) -> Inspector {
-    permit(by, :inspector)
+  fn admit(take by: SignedIn<Text>, write: Write, edit _tx: NoDatabase) -> Inspector {
+    permit(by, write, :inspector)
     Inspector { caller: by }
   }
 }
@@ -46,8 +52,8 @@ pub check Clerk { pub caller: SignedIn<Text> }
 
 pub Clerk is verbs.Caller<Text> {
   checks = ["clerk"]
-  fn admit(take by: SignedIn<Text>, _given: (), edit _tx: NoDatabase) -> Clerk {
-    permit(by, :clerk)
+  fn admit(take by: SignedIn<Text>, write: Write, edit _tx: NoDatabase) -> Clerk {
+    permit(by, write, :clerk)
     Clerk { caller: by }
   }
 }

@@ -11,7 +11,7 @@ with scenarios
 fn unknown_name(reply: Reply) -> Text {
   expect reply.status() == 400
   expect reply.text_at("error") == "unknown_name"
-  reply.text_at("field")
+  json.parse(reply.body).at("field").opt_text() else ""  // An empty name is left out.
 }
 
 test "a release that's sent to /clear clears nothing, and a dry run ships nothing" {

@@ -1,9 +1,8 @@
 // How lists are asked for, and sent in pages.
-import error
 import format
 import json { Json }
-import url
 import server/http
+import ./inputs
 
 pub type PageSize = Int where 1 <= it <= 200
 
@@ -18,11 +17,5 @@ pub Page<T: Json> is Json { writes_null = true }
 // that wasn't filtered would pass for one that was.
 pub fn check_names<Query: http.Query>(request: http.Request) {
   known = format.names_of<Query, http.InQuery>() catch _ { panic("a query is a record") }
-  (_, sent) = request.target().cut('?')
-  for param in url.parse_query(sent else "") {
-    if not known.has(param.name) {
-      unknown = error.bad_request("isn't a known parameter", code: "unknown_name")
-      fail error.with_field(unknown, param.name)
-    }
-  }
+  inputs.check_parameters(request, known)
 }
