@@ -110,3 +110,28 @@ test "a reel shrinks as far as its defects, open or cleared, and no further" {
     expect sizes(correct("R-1", 80, 800)) == ["100x1000 pat", "80x800"]
   })
 }
+
+test "a streak to the planned end is cleared and flagged shorter, and its reel is then corrected" {
+  with_server(() => {
+    _ = add_reel("C", 2500, 8_000_000)
+    first = flag_patch("C", 995, 5_000_000, 20, 3_000_000).text_at("id")
+    expect refusal(correct("C", 2500, 7_950_000)) == "409 defect_off_reel"
+
+    cleared = clear(first)
+    second = flag_patch("C", 995, 5_000_000, 20, 2_950_000)
+    refused = correct("C", 2500, 7_949_999)
+    expect refusal(refused) == "409 defect_off_reel"
+    expect refused.contains("at least 1015 mm wide and 7950000 mm long")
+    expect correct("C", 2500, 7_950_000).status() == 201
+
+    slit = cut("/reels/C", [section(7_950_000, [roll(995), roll(20), roll(1485)])])
+    expect List.filled_by(3, index => slit.json_at("rolls.{index}.held_by"))
+      == ["[]", "[{second.json_at("id")}]", "[]"]
+
+    kill()
+    start([])
+    listed = clerk().get("/reels/C/defects")
+    expect listed.json_at("items") == "[{cleared.body},{second.body}]"
+    expect listed.int_at("items.0.length_mm") == 3_000_000
+  })
+}

@@ -48,3 +48,21 @@ test "a reel from before corrections has its size and none of them, and can be c
     expect sizes(clerk().get("/reels/WHOLE")) == ["1000x1000 pat", "1200x1000"]
   })
 }
+
+// This is from when a cleared defect stopped a correction. Its reel, D, is 1,000 by 8,000.
+const cleared_files = embed "../test/register_with_cleared_defect/"
+
+test "a reel shrinks past a defect that an older build cleared, which reads as it did" {
+  as_it_was = [
+    `{"id":"0664684c92f6203e065d40fa87848d9c","reel":"D","across_mm":990,"along_mm":7990,`,
+    `"width_mm":1,"length_mm":1,"description":"",`,
+    `"flagged":{"by":"ida","at":"2027-01-06T15:23:04.340Z"},`,
+    `"cleared":{"by":"ida","at":"2027-01-06T15:23:04.341Z"}}`,
+  ].join("")
+
+  with_data(cleared_files, () => {
+    expect correct("D", 900, 7950).status() == 201
+    expect clerk().get("/reels/D/defects").json_at("items") == "[{as_it_was}]"
+    expect refusal(flag("D", 990, 7990)) == "422 off_reel"
+  })
+}
