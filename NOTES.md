@@ -1,7 +1,7 @@
 # Notes
 
 ## Open questions
-- **May a correction shrink a reel past one of its defects?** The ticket lets a size go down and lists no refusal for this, but rule 7 keeps all of a defect on its reel. We keep the rule, and refuse with 409 `defect_off_reel`, after the ticket's own refusals. Rule 7 makes no exception for a cleared defect, so clearing it doesn't help. The planner can correct the reel as far as the defect allows, and record the rest as trim. Should a cleared defect stop counting?
+None.
 
 ## Rules that must always hold
 1. Whichever way a cut is listed, its rolls and trim add up exactly to what was cut, and lie where the planner said. No paper is lost, and none is in two pieces.
@@ -10,11 +10,11 @@
 4. Paper is used once. Nothing is cut twice or shipped twice, shipped after it was cut, or cut after it was shipped.
 5. Only planners record reels, corrections and cuts, only inspectors flag and clear defects and release rolls, and only shipping clerks ship. Without a token, nobody sees or changes the register.
 6. What the register has confirmed, including a release, is never lost or rewritten, even by a crash.
-7. A defect is open when it's flagged, and all of it lies on a reel that's in the register.
+7. A defect is open when it's flagged. Every defect's reel is in the register, and all of an open defect lies on it.
 8. Five seconds after a token leaves the staff file, it doesn't work, whatever else is wrong with the file.
 9. While rolls can ship, no flag is refused for lack of memory.
 10. A release frees no paper outside its roll, and lifts no other defect's hold.
-11. A reel is never corrected once it has been cut.
+11. A reel is never corrected once it has been cut, and no correction changes any defect's record.
 12. Every size that a reel has had stays on record, with who changed it and when.
 13. No write is saved if a field or parameter that was sent with it would be ignored.
 

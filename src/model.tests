@@ -107,12 +107,15 @@ fn Model.can_ship(self, sheet: Sheet) -> Bool {
 
 fn Sheet.size(self) -> Text { "{@rows[0].size}x{@rows.size}" }
 
-// The reel gets a new grid, unless that lacks a square that was ever flagged.
+// The reel gets a new grid, unless that lacks a square of an open flaw.
 fn Model.correct(edit self, index: ReelIndex, width: Int, length: Int) {
   edit sheet = @sheets[index]
   rows = whole_grid(sheet.reel, width, length)
-  flagged = @flaws.filter(flaw => flaw.reel == sheet.reel).flat_map(flaw => flaw.squares)
+  flagged =
+    @flaws.filter(flaw => flaw.is_open and flaw.reel == sheet.reel).flat_map(flaw => flaw.squares)
+  defects = clerk().get("{sheet.path}/defects").body
   reply = mill.correct(sheet.reel, width, length)
+  expect clerk().get("{sheet.path}/defects").body == defects
   if sheet.status == "cut" {
     expect refusal(reply) == "409 already_cut"
   } else if rows == sheet.rows {
@@ -372,7 +375,14 @@ test "the server agrees with a grid of paper squares" (
   })
 }
 
-data Measuring { first: Step?, width: TrueSide, length: TrueSide }
+// `mistake` is a point that's flagged and cleared before the reels are measured.
+data Measuring {
+  first: Step?,
+  mistake: (ReelIndex, Small, Small)?,
+  width: TrueSide,
+  length: TrueSide,
+}
+
 type Measurings = List<Measuring> where it.size <= 14
 
 // Work that's drawn freely seldom corrects a reel more than once before it cuts it.
@@ -385,6 +395,12 @@ test "the server agrees with the grid when a reel is corrected again and again" 
     var model = register_reels()
     for round in rounds {
       if round.first is some(step) { model.take_step(step) }
+      if round.mistake is some((reel, across, along)) {
+        earlier = model.flaws.size
+        model.take_step(:flag(reel, across, along))
+        if model.flaws.size > earlier { model.take_step(:clear(u8(earlier))) }
+      }
+
       for reel in 0..2 { model.correct(reel, round.width, round.length) }
       model.expect_same_reels()
     }

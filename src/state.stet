@@ -185,13 +185,13 @@ pub fn State.register_reel(edit self, tx: Tx, id: ReelId, width_mm: Extent, leng
 }
 
 pub fn State.correct_reel(edit self, tx: Tx, id: Str, width_mm: Extent, length_mm: Extent) {
-  // An uncut reel can take any other size that has room for its defects, up to 10 times.
+  // An uncut reel can take any other size that has room for its open defects, up to 10 times.
   claim succeeds
     == ((old @reels).row(id) is some(was)
       and was.cut is none
       and (was.width_mm != width_mm or was.length_mm != length_mm)
       and (old @corrections).count_under(id) < 10
-      and (old self).has_defects_within(id, width_mm, length_mm))
+      and (old self).has_open_defects_within(id, width_mm, length_mm))
 
   claim if succeeds {
     (was, key) = ((old self).reel(id), (Text(id), (old @corrections).count_under(id)))
@@ -245,9 +245,9 @@ spec fn Defect.lies_within(self, width_mm: Int, length_mm: Int) -> Bool {
   @position.across + @width_mm <= width_mm and @position.along + @length_mm <= length_mm
 }
 
-spec fn State.has_defects_within(self, reel_id: Text, width_mm: Int, length_mm: Int) -> Bool {
+spec fn State.has_open_defects_within(self, reel_id: Text, width_mm: Int, length_mm: Int) -> Bool {
   every id: Text {
-    if @defects.row(id) is some(defect) and defect.reel == reel_id {
+    if @defects.row(id) is some(defect) and defect.reel == reel_id and defect.cleared is none {
       defect.lies_within(width_mm, length_mm)
     }
   }
@@ -258,7 +258,8 @@ spec fn State.has_defects_within(self, reel_id: Text, width_mm: Int, length_mm: 
 spec fn State.has_no_stray_defect(self) -> Bool {
   every id: Text {
     if @defects.row(id) is some(defect) {
-      @reels.row(defect.reel) is some(reel) and defect.lies_within(reel.width_mm, reel.length_mm)
+      @reels.row(defect.reel) is some(reel)
+        and (defect.cleared is not none or defect.lies_within(reel.width_mm, reel.length_mm))
     }
   }
 }
@@ -268,13 +269,13 @@ pub proof fn a_new_register_has_no_stray_defect() { claim State {}.has_no_stray_
 // The least width and length that have room for all of a reel's defects, open or cleared.
 fn State.reach_of_defects(self, reel_id: Text) -> (Int, Int) {
   claim every width: Extent, length: Extent {
-    (result.0 <= width and result.1 <= length) == @has_defects_within(reel_id, width, length)
+    (result.0 <= width and result.1 <= length) == @has_open_defects_within(reel_id, width, length)
   }
 
   var across = 0, along = 0
   for row in @defects.all_with_key(it => it.reel, reel_id) {
     invariant every width: Extent, length: Extent {
-      @has_defects_within(reel_id, width, length)
+      @has_open_defects_within(reel_id, width, length)
         == (across <= width and along <= length and every id: Text {
           _rest.rows_left().get(id) is not some(later) or later.lies_within(width, length)
         })
