@@ -62,7 +62,7 @@ A rewinder takes off a roll's outer end first, which on a roll from the winder i
 
 A piece includes its `from` and not its `to`, however it was listed. So **a defect right on a cut belongs to the piece that starts there**, and positions across a 2,500 mm reel go from 0 to 2,499.
 
-A defect runs from where it begins toward the reel's back edge and end, and all of it has to be on the reel. It too includes where it begins and not where it ends. It holds every roll that shares a position with it, and none that only borders it.
+A defect runs from where it begins toward the reel's back edge and end, and all of it has to be on the reel while it's open. It too includes where it begins and not where it ends. It holds every roll that shares a position with it, and none that only borders it.
 
 ## Correcting a reel
 Until a reel is cut, a planner can correct its size, up to 10 times. Send both measurements, even if just one has changed. This needs the `as` from above:
@@ -79,7 +79,7 @@ The reply is the reel. Its `corrections` has each size that was replaced, oldest
 
 Its cut then has to add up to the new size. Positions still count from its front edge and start, so its defects stay where they were flagged.
 
-A correction is refused for the first of these that applies: 404 if the reel is unknown, `already_cut`, `unchanged`, `too_many_corrections`, and `defect_off_reel` if any part of one of its defects, open or cleared, would be off the reel. That last one says how small the reel can be. Correct it no further than that, and record the paper that isn't there as trim.
+A correction is refused for the first of these that applies: 404 if the reel is unknown, `already_cut`, `unchanged`, `too_many_corrections`, and `defect_off_reel` if any part of one of its open defects would be off the reel. That last one says how small the reel can be. To go further, have an inspector flag the part that's really there, and clear the old defect. A cleared defect stays listed as it was flagged, even where it's now off the reel.
 
 ## Streaks, bands and releases
 This flags a streak that's 20 mm wide and 3 km long, and slits its reel right through it, so that both rolls are held. It needs the `as` from above.
@@ -151,7 +151,7 @@ A shipment that's refused for lack of memory gets 507, and its roll stays in sto
 - Each cut adds up: its saved rolls and trim fill what was cut, with no gap or overlap. No roll comes from something that wasn't cut.
 - No paper is lost or used twice. However many generations there are, each position on a reel that has been cut is in stock, shipped or trim, exactly once.
 - A held roll doesn't ship.
-- A new defect is open. All of each defect lies on a reel that's in the register, however that reel is corrected.
+- A new defect is open. Every defect's reel is in the register, and all of an open defect lies on it, however that reel is corrected.
 - A roll is released only if it's uncut, and only from a defect that holds it.
 - A reel's size changes only before it's cut. Each change saves a correction, with the old size, who changed it and when.
 - No record is ever removed. Apart from a reel's size, the only changes to one are that a reel is cut, a roll is cut or shipped, or a defect is cleared, each just once.
@@ -162,7 +162,7 @@ A shipment that's refused for lack of memory gets 507, and its roll stays in sto
 | Step | It's accepted exactly when | It then saves |
 |-|-|-|
 | Registering | The id is new | An uncut reel of that width and length |
-| Correcting | The reel is uncut, has another size and fewer than 10 corrections, and all of its defects fit the new size | The new size and one correction, and nothing else |
+| Correcting | The reel is uncut, has another size and fewer than 10 corrections, and all of its open defects fit the new size | The new size and one correction, and nothing else |
 | Cutting | The reel is uncut or the roll is in stock, and the lengths and widths add up exactly | Just the layout's rolls and trim, each where the layout lists it, counting from the end and the edge that it states, with its size, kind and customer, and it changes no defect, release or other roll |
 | Flagging | All of it is on the reel, which has fewer than 10,000 open defects | An open defect of that position and size, which holds every roll that shares a position with it. No other defect changes |
 | Releasing | The defect holds the roll, which hasn't been cut | The release, with its reason and its inspector, and nothing else |

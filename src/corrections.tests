@@ -92,14 +92,11 @@ test "a correction needs a valid size, even for an unknown reel" {
   })
 }
 
-test "a reel shrinks as far as its defects, open or cleared, and no further" {
+test "a reel shrinks as far as its open defects, and past them once they're cleared" {
   with_server(() => {
     for id in ["R-1", "R-2"] { _ = add_reel(id) }
     defects = [flag_patch("R-1", 70, 0, 10, 1), flag_patch("R-1", 0, 500, 1, 300)]
     _ = flag("R-2", 99, 999)
-    if each(false, true) {
-      for defect in defects { _ = clear(defect.text_at("id")) }
-    }
 
     for (width, length) in [(79, 1000), (100, 799), (70, 2000), (200, 500)] {
       refused = correct("R-1", width, length)
@@ -108,6 +105,9 @@ test "a reel shrinks as far as its defects, open or cleared, and no further" {
     }
 
     expect sizes(correct("R-1", 80, 800)) == ["100x1000 pat", "80x800"]
+
+    for defect in defects { _ = clear(defect.text_at("id")) }
+    expect correct("R-1", 1, 1).status() == 201
   })
 }
 

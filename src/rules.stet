@@ -42,11 +42,12 @@ pub State is saved_state.Stored {
     defects_stay_on = reels.all_changes(before.reels, (id, old_reel, new_reel) => {
       (was, reel) = (old_reel else return true, new_reel else return false)
       if reel.has_size_of(was) { return true }
-      (across, along) = after.reach_of_defects(id)
+      (across, along) = after.reach_of_open_defects(id)
       across <= reel.width_mm and along <= reel.length_mm
     })
 
-    kept_on_reel = tx.keeps_rule("a corrected reel still has all of its defects", defects_stay_on)
+    kept_on_reel =
+      tx.keeps_rule("a corrected reel still has all of its open defects", defects_stay_on)
     proved require kept_on_reel
 
     rolls_are_final = rolls.all_changes(before.rolls, (_, old_roll, new_roll) => {

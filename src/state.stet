@@ -224,10 +224,10 @@ pub fn State.correct_reel(edit self, tx: Tx, id: Str, width_mm: Extent, length_m
     )
   }
 
-  (across, along) = @reach_of_defects(id)
+  (across, along) = @reach_of_open_defects(id)
   if across > width_mm or along > length_mm {
     fail error.conflict(
-      "The defects on this reel need it to be at least {across} mm wide and {along} mm long.",
+      "The open defects on this reel need it to be at least {across} mm wide and {along} mm long.",
       code: "defect_off_reel",
     )
   }
@@ -266,14 +266,14 @@ spec fn State.has_no_stray_defect(self) -> Bool {
 
 pub proof fn a_new_register_has_no_stray_defect() { claim State {}.has_no_stray_defect() }
 
-// The least width and length that have room for all of a reel's defects, open or cleared.
-fn State.reach_of_defects(self, reel_id: Text) -> (Int, Int) {
+// The least width and length that have room for all of a reel's open defects.
+fn State.reach_of_open_defects(self, reel_id: Text) -> (Int, Int) {
   claim every width: Extent, length: Extent {
     (result.0 <= width and result.1 <= length) == @has_open_defects_within(reel_id, width, length)
   }
 
   var across = 0, along = 0
-  for row in @defects.all_with_key(it => it.reel, reel_id) {
+  for row in @defects.all_with_key(it => it.open, reel_id) {
     invariant every width: Extent, length: Extent {
       @has_open_defects_within(reel_id, width, length)
         == (across <= width and along <= length and every id: Text {

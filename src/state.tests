@@ -101,13 +101,15 @@ test "a correction records the size that it replaced, and is never rewritten" {
   }) == rule
 }
 
-test "a corrected reel still has all of its defects" {
-  rule = "a corrected reel still has all of its defects"
+test "a corrected reel still has all of its open defects" {
+  rule = "a corrected reel still has all of its open defects"
   var before = sample()
-  before.defects.remove(each("open", "cleared"))
   expect broken_in(before, :planner, state => resize(edit state, "A", 6, 6)) == ""
   expect broken_in(before, :planner, state => resize(edit state, "A", 5, 6)) == rule
   expect broken_in(before, :planner, state => resize(edit state, "A", 6, 5)) == rule
+
+  before.defects.remove("open")
+  expect broken_in(before, :planner, state => resize(edit state, "A", 1, 1)) == ""
 }
 
 test "a roll only changes by leaving stock" {
