@@ -160,3 +160,30 @@ test "the server doesn't start on an invalid staff file" {
     expect run_command("").exit_code == 2
   })
 }
+
+fn status_with(token: Str) -> Int {
+  anonymous().with_header("authorization", "Bearer {token}").get("/reels").status()
+}
+
+const hex_token = "5f1c9a07e3b2486dd0a4c7e19b3f8265"
+
+test "a line in the wrong order, or with a 15-byte token, makes the staff file invalid" {
+  (name, token) = each((hex_token, "noor"), ("noor", hex_token[..15]))
+  with_server(() => {
+    since = checkpoint()
+    write_file("staff.txt", "{pat}{name} 2 {token}\n")
+    for _ in 0..10 {
+      wait(500ms)
+      expect status_with(token) == 401
+    }
+
+    expect statuses(["pat"]) == [401, 503]
+    expect since.log_lines().any(line => {
+      line.contains("staff file:") and line.contains("line 2 has a token of under 16 bytes")
+    })
+
+    kill()
+    expect run_command("").exit_code == 2
+    expect not since.was_logged(name) and not since.was_logged(token)
+  })
+}
