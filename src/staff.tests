@@ -1,4 +1,6 @@
 // Tests of edits to the staff file while the server runs.
+import codec
+import sha256
 import tasks
 import server/scenarios {
   anonymous, checkpoint, kill, reload_config, remove_file, run_command, set_disk_fault, wait,
@@ -185,5 +187,40 @@ test "a line in the wrong order, or with a 15-byte token, makes the staff file i
     kill()
     expect run_command("").exit_code == 2
     expect not since.was_logged(name) and not since.was_logged(token)
+  })
+}
+
+// Ways to write the same line.
+table Spacing | before: Str                  | between: Str | after: Str {
+  plain       | ""                           | " "          | "\n"
+  unended     | ""                           | " "          | ""
+  padded      | "\n \t"                      | " \t "       | " \t\u{c}\r \n\n"
+  windows     | "\u{feff}"                   | "\t"         | "\r\n"
+  commented   | "\u{feff}# 2 x\n #ian 2 x\n" | " "          | "\n# the end"
+}
+
+type TokenSize = Int where 1 <= it <= 32
+
+test "a token that's spelled out works just if it has 16 bytes, however its line is written" (
+  drawn: TokenSize,
+  spacing: Spacing,
+  is_hashed: Bool,
+  has_accent: Bool,
+) {
+  with_server(() => {
+    for size in [15, 16, Int(drawn)] {
+      token = if has_accent and size >= 2 {
+        "é{hex_token[2..size]}"
+      } else {
+        Text(hex_token[..size])
+      }
+
+      written = if is_hashed { "sha256:{codec.hex(sha256.sha256(token))}" } else { copy token }
+      line = ["noor", "2", written[..]].join(spacing.between)
+      write_file("staff.txt", "{spacing.before}{line}{spacing.after}")
+      wait(5s)
+      expect (status_with(token), anonymous().get("/healthz").status())
+        == if is_hashed or size >= 16 { (200, 200) } else { (401, 503) }
+    }
   })
 }
