@@ -17,6 +17,7 @@ None.
 11. A reel is never corrected once it has been cut, and no correction changes any defect's record.
 12. Every size that a reel has had stays on record, with who changed it and when.
 13. No write is saved if a field or parameter that was sent with it would be ignored.
+14. A token that the staff file spells out in under 16 bytes never signs anyone in.
 
 ## Other rules
 - A cut and a shipment are final, and so is a reel's id. Any planner may correct an uncut reel's size, up to 10 times. A defect that was flagged in the wrong place is cleared and flagged again.

@@ -3,7 +3,7 @@
 An HTTP service that records how paper reels are cut into customer rolls, and holds exactly the rolls that contain a flagged defect. Planners register reels, correct their sizes and record cuts, inspectors flag and clear defects and release the rolls that prove sound, and shipping clerks ship the rolls that are free.
 
 ## Running it
-Each line of staff.txt has a name, a role and a token. Role 1 is a planner, 2 an inspector and 3 a shipping clerk. A token can be written as `sha256:` and its hash in hex.
+Each line of staff.txt has a name, a role and a token. Role 1 is a planner, 2 an inspector and 3 a shipping clerk. A token needs at least 16 bytes, and can be written as `sha256:` and its hash in hex.
 
     PAT=$(openssl rand -hex 16) IDA=$(openssl rand -hex 16) CLEO=$(openssl rand -hex 16)
     (umask 077; printf 'pat 1 %s\nida 2 %s\ncleo 3 %s\n' $PAT $IDA $CLEO > staff.txt)
@@ -37,6 +37,8 @@ So that a half-written file is never read, edit a copy in the same folder, and r
     sleep 5; curl -i 127.0.0.1:8080/healthz
 
 Each line needs all three of its parts, and no two may share a token. A line that starts with `#` is a comment. Keep it an ordinary file, and not a pipe, on a local disk, since requests wait if reading it hangs.
+
+A token of under 16 bytes makes the file invalid. **Replace any such token before you upgrade,** since older builds took them and this one won't start. That limit also catches a line with its name and token swapped, but only if the name is that short. A longer swapped name can't be detected, and nor can the hash of a short token.
 
 ## Measurements
 Everything is in whole millimeters. A position is measured on the parent reel, `across` from its front edge and `along` from its start, even for a roll that was cut from another.
@@ -187,6 +189,6 @@ Each of those routes gives its step the ids, the measurements, the directions an
 - Only planners register, correct and cut, only inspectors flag, clear and release, and only clerks ship. This isn't proved.
 - As a second defense, the proved rules on cuts adding up, shipping, defects, releases, corrections and changing a record are checked too.
 
-**Only tested:** which token is whose, following edits to the staff file, that ids sort by age, the order of lists and their pages, that a reel shows all of its corrections in order, opening a register from an older build, refusing unknown fields and parameters, staff acting at once, that flags are accepted for as long as rolls can ship when memory is full, and surviving crashes and disk faults.
+**Only tested:** which token is whose, refusing short tokens, following edits to the staff file, that ids sort by age, the order of lists and their pages, that a reel shows all of its corrections in order, opening a register from an older build, refusing unknown fields and parameters, staff acting at once, that flags are accepted for as long as rolls can ship when memory is full, and surviving crashes and disk faults.
 
 src/model.tests gives generated work to the server and to a model that cuts up grids of paper squares, and compares their answers, including every combination of filters, page by page. test/largest.stet runs the largest input through the built server, test/most_holds.stet has 10,000 defects hold each of 2,000 rolls, and test/full.stet fills its memory.

@@ -42,7 +42,7 @@ fn main() {
 
   // Check the settings first, since opening the data may upgrade it, and that can't be undone.
   http_config.validate(host)
-  _ = config.tokens_from_file(staff_file)  // It refuses to start on an invalid file.
+  _ = staff.load(staff_file)  // It refuses to start on an invalid file.
   with staff.Latest = staff.LatestReading(), saved_state.Store = database.open() {
     cores.each(config.core_count(port), _ => {
       http.serve(

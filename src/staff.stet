@@ -37,9 +37,44 @@ fn read_tokens(file: Path) -> Tokens {
     fail config.invalid("STAFF_FILE", "it isn't an ordinary file")
   }
 
-  found = config.tokens_from_file(file)
+  found = load(file)
   if found.names().is_empty() { fail config.invalid("STAFF_FILE", "it lists nobody") }
   found
+}
+
+const min_token_size = 16
+
+// Fails if any line is invalid. The library only warns of a short token, so we read the file too,
+// and start again if it was edited meanwhile.
+pub fn load(file: Path) -> Tokens {
+  loop {
+    checked = snapshot(file)
+    check_token_sizes(checked.contents)
+    found = config.tokens_from_file(file)
+    if snapshot(file) == checked { return found }
+  }
+}
+
+data Snapshot { stat: system.Stat?, contents: List<u8> }
+
+fn snapshot(file: Path) -> Snapshot {
+  (Snapshot { stat: io.stat(file), contents: io.read(file) }) catch e {
+    fail config.invalid("STAFF_FILE", "it can't be read: {e.reason}")
+  }
+}
+
+fn check_token_sizes(contents: [u8]) {
+  lines = (contents.strip_prefix("\u{feff}") else contents).split('\n').list()
+  for index, line in lines {
+    [name, _, token] = line.words().list() else continue
+    if not name.starts_with("#") and token.size < min_token_size {
+      // If the line is in the wrong order, its name is the secret, so this shows neither.
+      fail config.invalid(
+        "STAFF_FILE",
+        "line {index + 1} has a token of under {min_token_size} bytes. The order is name, role, token",
+      )
+    }
+  }
 }
 
 // Reads the whole file each time, since an edit needn't change its size or its date.

@@ -147,7 +147,11 @@ test "no token is taken on trust while the staff file's disk has hung" {
 
 test "a mistake or a warning is logged once, and not at every reading" {
   with_server(() => {
-    (file, logged) = each(("noor 2\n", "line 1"), ("noor 2 short\n", "can be guessed"))
+    (file, logged) = each(
+      ("noor 2\n", "line 1"),
+      ("noor 2 short\n", "under 16 bytes"),
+      ("noor 2 token-that-belongs-to-nöör\n", "non-ASCII"),
+    )
     since = checkpoint()
     write_file("staff.txt", file)
     wait(1m)
@@ -223,4 +227,17 @@ test "a token that's spelled out works just if it has 16 bytes, however its line
         == if is_hashed or size >= 16 { (200, 200) } else { (401, 503) }
     }
   })
+}
+
+test "a short token isn't loaded even if an edit adds or removes it between two reads" {
+  (valid, invalid) = (copy pat.bytes, concat([pat, "noor 2 short\n"]))
+  (earlier, later) = each((valid, invalid), (invalid, valid))
+  io.save("staff.txt", later)
+  for _ in 0..each(0..=3) { Fs.read.answer_next(:ok(earlier)) }
+  found = load("staff.txt") catch e {
+    expect "{e}".contains("under 16 bytes")
+    return
+  }
+
+  expect found.names() == ["pat"]
 }
