@@ -1,8 +1,10 @@
-// Fills the built server's memory with cuts, to see that inspectors can still stop a bad roll.
+// Fills the built server's memory with cuts, to see that inspectors can still stop a bad roll,
+// and that a key doesn't stop a shipment or a clearing.
 import exec
 import io
 import json { Json }
 import settings
+import uuid
 import web
 
 const roll_count = 200
@@ -28,15 +30,20 @@ data NewSize is Json { width_mm: Int, length_mm: Int }
 data NewRelease is Json { roll: Text, reason: Text = "sound" }
 data Row { id: Text }
 data Cut is Json { rolls: List<Row> }
-data Defect is Json { id: Text, description: Text }
+data Defect is Json { id: Text, description: Text, cleared: Stamp? }
 data Roll is Json { status: Text, held_by: List<Text>, hold_count: Int }
+data Stamp { by: Text }
+data Refusal is Json { error: Text }
 
-fn start(memory: Setting) -> exec.Child {
+fn start(memory: Setting, folder: Setting = "data") -> exec.Child {
   program = settings.program("PROGRAM") else panic("PROGRAM isn't set")
   options = exec.Start {
     output: :pipe,
     error: :inherit,
-    settings: [exec.EnvVar { name: "STET_MEMORY", value: memory }],
+    settings: [
+      exec.EnvVar { name: "STET_MEMORY", value: memory },
+      exec.EnvVar { name: "DATA", value: folder },
+    ],
     overrides: exec.any_environment(),
   }
 
@@ -66,10 +73,13 @@ fn ensure(holds: Bool, what: Str) {
 
 // Registers and cuts reels until there's no room even for a reel. Near the limit, the store refuses
 // a cut with 507, unless the runtime has already stopped it with 503.
-fn fill(planner: web.Client, layout: Str) {
+fn fill(planner: web.Client, layout: Str, refusals_in_a_row: Int = 1) {
+  var refused = 0
   for index in 0..50_000 {
     status = status_of(planner, "/reels", json.encode(Reel { id: "R-{index}" }))
-    if status == 507 { return }
+    refused = if status == 507 { refused + 1 } else { 0 }
+    if refused == refusals_in_a_row { return }
+    if refused > 0 { continue }
     ensure(status == 201, "a reel is registered while there's room")
     ensure(
       status_of(planner, "/reels/R-{index}/cut", layout) is 201 | 503 | 507,
@@ -78,6 +88,12 @@ fn fill(planner: web.Client, layout: Str) {
   }
 
   panic("expected that the memory would fill")
+}
+
+fn layout_for(customer: Str) -> Text {
+  json.encode(Layout {
+    sections: [Section { strips: List.filled(roll_count, Strip { customer }) }],
+  })
 }
 
 // Returns the rolls of a new reel.
@@ -180,21 +196,10 @@ fn ship_one(clerk: web.Client, edit free_rolls: List<Row>, padding: Size = 0) ->
   status == 200
 }
 
-fn main() {
-  io.save(
-    "staff.txt",
-    """
-      pat 1 test-token-of-the-planner
-      ida 2 test-token-of-the-inspector
-      {"i".repeat(255)} 2 test-token-of-the-inspector-with-the-longest-name
-      cleo 3 test-token-of-the-clerk
-      """,
-  )
-
+fn try_flags() {
   var server = start(memory_limit)
   (planner, inspector, clerk) = (client("planner"), client("inspector"), client("clerk"))
-  strips = List.filled(roll_count, Strip { customer: "x".repeat(100) })
-  layout = json.encode(Layout { sections: [Section { strips }] })
+  layout = layout_for("x".repeat(100))
   rolls = cut_reel(planner, "FIRST", layout)
   _ = cut_reel(planner, longest_reel_id, layout)
   _ = planner.post("/reels", :json(json.encode(largest_reel)))
@@ -256,4 +261,82 @@ fn main() {
     "a roll whose shipment was refused stays in stock",
   )
   ensure(exec.stop(server, :term, 10s) is :exited(0), "the server stops cleanly")
+}
+
+// A shipment or a clearing, with the key that it's sent with.
+data Write { job: Text, rows: Text, id: Text, verb: Text, key: Text }
+
+fn shipment(id: Str) -> Write {
+  Write { job: "clerk", rows: "rolls", id, verb: "ship", key: "{uuid.v4(Random.bytes(16))}" }
+}
+
+// Flags a defect in the first roll of reel ACME, to be cleared later.
+fn clearing(description: Str) -> Write {
+  body = json.encode(NewDefect { across_mm: 0, description })
+  id = client("inspector").post_json<Defect>("/reels/ACME/defects", body).id
+  Write { job: "inspector", rows: "defects", id, verb: "clear", key: "{uuid.v4(Random.bytes(16))}" }
+}
+
+// It has no body and no Content-Type.
+fn Write.send(self) -> web.Response {
+  request = web.Request { method: "POST", headers: [("idempotency-key", @key)] }
+  :response(response) =
+    client(@job).send("/{@rows}/{@id}/{@verb}", request) else panic("the server didn't answer")
+  response
+}
+
+// The roll or the defect, as the register shows it now.
+fn Write.shown(self) -> List<u8> { client(@job).get("/{@rows}/{@id}").body }
+
+// Sends it twice, and returns the first reply.
+fn Write.save(self) -> List<u8> {
+  (before, first, repeat) = (@shown(), @send(), @send())
+  ensure(first.status == 200, "a key doesn't stop /{@verb}, but it got {first.status}")
+  ensure(first.body != before and first.body == @shown(), "the reply is all of what was saved")
+  ensure(
+    (repeat.status == 200 and repeat.body == first.body)
+      or (repeat.status == 409 and json.decode<Refusal>(repeat.body).error == "already_done"),
+    "a repeat gets the first reply or already_done",
+  )
+
+  first.body
+}
+
+fn try_keys() {
+  var server = start(memory_limit, "keyed")
+  planner = client("planner")
+  _ = planner.post("/reels", :json(json.encode(Reel {
+    id: "ACME",
+    width_mm: 101 * 1200,
+    length_mm: 8_000_000,
+  })))
+
+  strips = List.filled(101, Strip { width_mm: 1200, customer: "Acme" })
+  layout = json.encode(Layout { sections: [Section { length_mm: 8_000_000, strips }] })
+  rolls = planner.post_json<Cut>("/reels/ACME/cut", layout).rolls
+  writes =
+    rolls[1..].map(roll => shipment(roll.id)) + List.filled_by(20, _ => clearing("x".repeat(1000)))
+
+  fill(planner, layout_for("x".repeat(100)), refusals_in_a_row: 50)
+  replies = writes.map(write => write.save())
+  ensure(exec.stop(server, :term, 10s) is :exited(0), "the server stops cleanly")
+
+  server = start(memory_limit, "keyed")
+  ensure(writes.map(write => write.shown()) == replies, "they all outlast a restart")
+  ensure(exec.stop(server, :term, 10s) is :exited(0), "the server stops cleanly")
+}
+
+fn main() {
+  io.save(
+    "staff.txt",
+    """
+      pat 1 test-token-of-the-planner
+      ida 2 test-token-of-the-inspector
+      {"i".repeat(255)} 2 test-token-of-the-inspector-with-the-longest-name
+      cleo 3 test-token-of-the-clerk
+      """,
+  )
+
+  try_keys()
+  try_flags()
 }
