@@ -141,7 +141,8 @@ const key_sizes = [0, 36, 255]
 const characters = ["x", "ж", "🧻", "\u{1}"]
 const description_sizes = [0, 30, 31, 200, 500, 1000]
 
-// Flags in each of those ways in turn, and ships after each flag, until a flag is refused.
+// Flags in each of those ways in turn, until a flag is refused. After each, it ships without a key
+// and with the flag's.
 fn flag_until_refused(clerk: web.Client, edit free_rolls: List<Row>) {
   senders = inspectors.map(name => client(name))
   var count = 0, is_patch = false
@@ -169,7 +170,8 @@ fn flag_until_refused(clerk: web.Client, edit free_rolls: List<Row>) {
             }
 
             flagged = post(inspector, "/reels/{reel}/defects", json.encode(sent), key)
-            has_shipped = ship_one(clerk, edit free_rolls)
+            has_shipped =
+              [none, key].map(sent_key => ship_one(clerk, edit free_rolls, key: sent_key)).has(true)
             if flagged.status != 201 {
               ensure(flagged.status >= 500, "flags run out of memory, and not into another limit")
               ensure(not has_shipped, "shipping stops first, but flag {count} got {flagged.status}")
@@ -188,9 +190,14 @@ fn flag_until_refused(clerk: web.Client, edit free_rolls: List<Row>) {
   }
 }
 
-fn ship_one(clerk: web.Client, edit free_rolls: List<Row>, padding: Size = 0) -> Bool {
+fn ship_one(
+  clerk: web.Client,
+  edit free_rolls: List<Row>,
+  padding: Size = 0,
+  key: Str? = none,
+) -> Bool {
   roll = free_rolls.last() else panic("expected that shipping would have stopped by now")
-  status = status_of(clerk, "/rolls/{roll.id}/ship", "\{}" + " ".repeat(padding))
+  status = post(clerk, "/rolls/{roll.id}/ship", "\{}" + " ".repeat(padding), key).status
   ensure(status is 200 | 507, "a free roll ships if there's room, but it got {status}")
   if status == 200 { _ = free_rolls.pop() }
   status == 200
@@ -302,6 +309,30 @@ fn Write.save(self) -> List<u8> {
   first.body
 }
 
+// What a write saves depends on its reply, its key and who sends it.
+fn writes_of_every_size() -> List<Write> {
+  var writes = List<Write>()
+  for index, character in characters {
+    var rolls = cut_reel(client("planner"), "{index}".repeat(40), layout_for(character.repeat(100)))
+    for size in description_sizes {
+      for suffix in ["", "-with-the-longest-name"] {
+        for key_size in [36, 255] {
+          roll = rolls.pop() else panic("a reel has enough rolls")
+          for write in [shipment(roll.id), clearing(character.repeat(size))] {
+            writes.push(Write {
+              ..write,
+              job: write.job + suffix,
+              key: write.key.pad_end(key_size, 'k'),
+            })
+          }
+        }
+      }
+    }
+  }
+
+  writes
+}
+
 fn try_keys() {
   var server = start(memory_limit, "keyed")
   planner = client("planner")
@@ -314,8 +345,9 @@ fn try_keys() {
   strips = List.filled(101, Strip { width_mm: 1200, customer: "Acme" })
   layout = json.encode(Layout { sections: [Section { length_mm: 8_000_000, strips }] })
   rolls = planner.post_json<Cut>("/reels/ACME/cut", layout).rolls
-  writes =
-    rolls[1..].map(roll => shipment(roll.id)) + List.filled_by(20, _ => clearing("x".repeat(1000)))
+  writes = rolls[1..].map(roll => shipment(roll.id))
+    + List.filled_by(20, _ => clearing("x".repeat(1000)))
+    + writes_of_every_size()
 
   fill(planner, layout_for("x".repeat(100)), refusals_in_a_row: 50)
   replies = writes.map(write => write.save())
@@ -334,6 +366,7 @@ fn main() {
       ida 2 test-token-of-the-inspector
       {"i".repeat(255)} 2 test-token-of-the-inspector-with-the-longest-name
       cleo 3 test-token-of-the-clerk
+      {"c".repeat(255)} 3 test-token-of-the-clerk-with-the-longest-name
       """,
   )
 
