@@ -30,6 +30,6 @@ None.
 - A token has one role. A role other than 1, 2 or 3 can only read.
 - A slow request whose token stops working while its body is still arriving is dropped with 503, and saves nothing. Sent again, it gets 401.
 - A width or a length is at most 1,000 km, and a cut makes at most 2,000 pieces, counting trim. A reel has at most 10,000 open defects, whatever their size, counting those that no longer hold anything.
-- When memory is nearly full, reels, corrections, cuts and releases are refused first, then shipments, and flags last. A description is kept whole whenever it fits. If even a shortened flag doesn't fit along with its reply, as from an inspector with a very long name, it's saved without the reply, and a repeat gets 409 `already_done`.
+- When memory is nearly full, reels, corrections, cuts and releases are refused first, then shipments, and flags last. A description is kept whole whenever it fits. If even a shortened flag doesn't fit along with its reply, as from an inspector with a very long name, it's saved without the reply, and a repeat gets 409 `already_done`. So is a shipment or a clearing whose reply doesn't fit, so a key doesn't stop either any sooner.
 - A customer has at most 100 characters, a defect's description 1,000, and a release's reason 200.
 - Reels are listed by id. Rolls, defects and releases are listed oldest first, and a cut's rolls in the order of its layout.

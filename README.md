@@ -12,7 +12,7 @@ Each line of staff.txt has a name, a role and a token. Role 1 is a planner, 2 an
 
 It listens on 127.0.0.1:8080 and saves the register in data/. To change that, set `HOST`, `PORT`, `HOSTS` (the names that it's called by), `DATA` or `STAFF_FILE`. It speaks plain HTTP, so put it behind a proxy with TLS before you open it to a network.
 
-After the first write, set `DATA_THERE=1`, or a wrong folder starts an empty register. Back that folder up, since it's the only copy. A register from an older build opens as it is, but that build refuses it once it has something new to it, such as a correction. The whole register is also kept in memory, at about 130 MB for a million rolls, and takes no more reels, corrections, cuts or releases once it has used three quarters of the machine's, or of `STET_MEMORY`. Defects can still be flagged then, for as long as rolls can ship. If there's no room for a flag's whole description, its first 30 characters are kept, and the reply shows that.
+After the first write, set `DATA_THERE=1`, or a wrong folder starts an empty register. Back that folder up, since it's the only copy. A register from an older build opens as it is, but that build refuses it once it has something new to it, such as a correction. The whole register is also kept in memory, at about 130 MB for a million rolls, and takes no more reels, corrections, cuts or releases once it has used three quarters of the machine's, or of `STET_MEMORY`. Rolls can still ship for a while and defects be cleared, with or without an `Idempotency-Key`, and defects can be flagged for as long as rolls can ship. If there's no room for a flag's whole description, its first 30 characters are kept, and the reply shows that.
 
 This slits a reel into two rolls, flags a hole in the first, and lists the one that's still free:
 
@@ -134,7 +134,7 @@ A list returns `items` and `next`. Pass `next` as `from` for the following page,
 
 A write refuses any field that it doesn't have, and any parameter in its URL, with 400 `unknown_name`, which names it in `field`. Clearing and shipping take no body, or `{}`.
 
-To retry a write safely, send it with an `Idempotency-Key` header. For a day, a repeat gets the first reply, with the holds as they were then, or 409 `already_done` if that reply was too large to keep.
+To retry a write safely, send it with an `Idempotency-Key` header. For a day, a repeat gets the first reply, with the holds as they were then, or 409 `already_done` if there was no room to keep that reply.
 
 A refusal has a code in `error`, and a `message`:
 
@@ -189,6 +189,6 @@ Each of those routes gives its step the ids, the measurements, the directions an
 - Only planners register, correct and cut, only inspectors flag, clear and release, and only clerks ship. This isn't proved.
 - As a second defense, the proved rules on cuts adding up, shipping, defects, releases, corrections and changing a record are checked too.
 
-**Only tested:** which token is whose, refusing short tokens, following edits to the staff file, that ids sort by age, the order of lists and their pages, that a reel shows all of its corrections in order, opening a register from an older build, refusing unknown fields and parameters, staff acting at once, that flags are accepted for as long as rolls can ship when memory is full, and surviving crashes and disk faults.
+**Only tested:** which token is whose, refusing short tokens, following edits to the staff file, that ids sort by age, the order of lists and their pages, that a reel shows all of its corrections in order, opening a register from an older build, refusing unknown fields and parameters, staff acting at once, that flags are accepted for as long as rolls can ship when memory is full, that a key doesn't stop a shipment or a clearing then, and surviving crashes and disk faults.
 
 src/model.tests gives generated work to the server and to a model that cuts up grids of paper squares, and compares their answers, including every combination of filters, page by page. test/largest.stet runs the largest input through the built server, test/most_holds.stet has 10,000 defects hold each of 2,000 rolls, and test/full.stet fills its memory.

@@ -9,6 +9,7 @@ import ./holds { Holds }
 import ./inputs { NoFields }
 import ./paging { Page, PageQuery }
 import ./paper { Extent, Offset, Position, Span }
+import ./reserve
 import ./state { database, Defect, Roll, Stamp, State }
 
 pub fn add_routes(edit router: http.Router<Text>) {
@@ -142,7 +143,7 @@ fn clear_defect(
   claim before State.clear_defect(_, _, cleared) { cleared == id }
 
   inputs.check_no_fields(body, fields)
-  database.write(request, inspector.caller, (state, tx) => {
+  reserve.write(request, inspector.caller, (state, tx) => {
     state.clear_defect(tx, id)
     http.json_of(200, view(id, state.defect(id)))
   })

@@ -6,6 +6,7 @@ import ./access { Clerk }
 import ./holds { Holds }
 import ./inputs { NoFields }
 import ./paper { Span }
+import ./reserve
 import ./state { database, Roll, Stamp, State, Status }
 
 pub fn add_routes(edit router: http.Router<Text>) {
@@ -82,7 +83,7 @@ fn ship_roll(
   claim before State.ship_roll(_, _, shipped) { shipped == id }
 
   inputs.check_no_fields(body, fields)
-  database.write(request, clerk.caller, (state, tx) => {
+  reserve.write(request, clerk.caller, (state, tx) => {
     state.ship_roll(tx, id)
     http.json_of(200, view_one(state, id))
   })
