@@ -12,7 +12,9 @@ Each line of staff.txt has a name, a role and a token. Role 1 is a planner, 2 an
 
 It listens on 127.0.0.1:8080 and saves the register in data/. To change that, set `HOST`, `PORT`, `HOSTS` (the names that it's called by), `DATA` or `STAFF_FILE`. It speaks plain HTTP, so put it behind a proxy with TLS before you open it to a network.
 
-After the first write, set `DATA_THERE=1`, or a wrong folder starts an empty register. Back that folder up, since it's the only copy. A register from an older build opens as it is, but that build refuses it once it has something new to it, such as a correction. The whole register is also kept in memory, at about 130 MB for a million rolls, and takes no more reels, corrections, cuts or releases once it has used three quarters of the machine's, or of `STET_MEMORY`. Rolls can still ship for a while and defects be cleared, with or without an `Idempotency-Key`, and defects can be flagged for as long as rolls can ship. If there's no room for a flag's whole description, its first 30 characters are kept, and the reply shows that.
+After the first write, set `DATA_THERE=1`, or a wrong folder starts an empty register. Back that folder up, since it's the only copy. **Stop the server before restoring its data,** or a write that it confirms may be lost. A register from an older build opens as it is, but that build refuses it once it has something new to it, such as a correction.
+
+The whole register is also kept in memory, at about 130 MB for a million rolls, and refuses reels, corrections, cuts and releases once it has used three quarters of the machine's, or of `STET_MEMORY`, though a very small cut may still be saved. Rolls can still ship for a while and defects be cleared, with or without an `Idempotency-Key`, and defects can be flagged for as long as rolls can ship. If there's no room for a flag's whole description, its first 30 characters are kept, and the reply shows that. A restart, or resending large cuts, can then stop shipments and flags too, so **raise the limit as soon as reels are refused.**
 
 This slits a reel into two rolls, flags a hole in the first, and lists the one that's still free:
 
@@ -64,7 +66,7 @@ A rewinder takes off a roll's outer end first, which on a roll from the winder i
 
 A piece includes its `from` and not its `to`, however it was listed. So **a defect right on a cut belongs to the piece that starts there**, and positions across a 2,500 mm reel go from 0 to 2,499.
 
-A defect runs from where it begins toward the reel's back edge and end, and all of it has to be on the reel while it's open. It too includes where it begins and not where it ends. It holds every roll that shares a position with it, and none that only borders it.
+A defect runs from where it begins toward the reel's back edge and end, and all of it has to be on the reel while it's open. It too includes where it begins and not where it ends. It holds every roll that shares a position with it, and none that only borders it. A reel has at most 10,000 open defects, and a flag that's refused for `too_many_defects` holds nothing.
 
 ## Correcting a reel
 Until a reel is cut, a planner can correct its size, up to 10 times. Send both measurements, even if just one has changed. This needs the `as` from above:
@@ -79,7 +81,7 @@ The reply is the reel. Its `corrections` has each size that was replaced, oldest
      "corrections": [{"was_width_mm": 2500, "was_length_mm": 8000000,
                       "corrected": {"by": "pat", "at": "2027-01-06T09:30:00.000Z"}}]}
 
-Its cut then has to add up to the new size. Positions still count from its front edge and start, so its defects stay where they were flagged.
+Its cut then has to add up to the new size. Positions still count from its front edge and start, so its defects stay where they were flagged. A defect doesn't grow with its reel, so have the added paper inspected.
 
 A correction is refused for the first of these that applies: 404 if the reel is unknown, `already_cut`, `unchanged`, `too_many_corrections`, and `defect_off_reel` if any part of one of its open defects would be off the reel. That last one says how small the reel can be. To go further, have an inspector flag the part that's really there, and clear the old defect. A cleared defect stays listed as it was flagged, even where it's now off the reel.
 
@@ -134,7 +136,7 @@ A list returns `items` and `next`. Pass `next` as `from` for the following page,
 
 A write refuses any field that it doesn't have, and any parameter in its URL, with 400 `unknown_name`, which names it in `field`. Clearing and shipping take no body, or `{}`.
 
-To retry a write safely, send it with an `Idempotency-Key` header. For a day, a repeat gets the first reply, with the holds as they were then, or 409 `already_done` if there was no room to keep that reply.
+To retry a write safely, send it with an `Idempotency-Key` header. For a day, a repeat gets the first reply, with the holds as they were then, or 409 `already_done` if there was no room to keep that reply. After 100,000 keys in a day, that person's writes with a new key get 429.
 
 A refusal has a code in `error`, and a `message`:
 
@@ -144,6 +146,7 @@ A refusal has a code in `error`, and a `message`:
 | 403 | `wrong_role` |
 | 409 | `held`, `not_held`, `already_cut`, `already_shipped`, `already_cleared`, `reel_exists`, `too_many_defects`, `unchanged`, `too_many_corrections` or `defect_off_reel` |
 | 422 | `widths_mismatch`, `lengths_mismatch` or `off_reel` |
+| 429 | `too_many` keys from one person in a day |
 | 507 | The memory or the disk is full |
 
 A shipment that's refused for lack of memory gets 507, and its roll stays in stock. **That needs a memory limit of at least eight times the size of the program's file,** so give it 128 MB or more. With much less, the log warns at startup, and once the memory is full any request may get 503, no reply, or 500 `unsure`. The last two may have been saved, so look before you send one again.
@@ -182,7 +185,7 @@ Each of those routes gives its step the ids, the measurements, the directions an
 **Where the proofs stop:**
 - They're about what was recorded, and not the paper itself. A wrong measurement or direction holds the wrong roll, and a flag that was refused holds nothing.
 - They take the store's tables and the HTTP library on trust, and say nothing of a request that panics or runs out of time, memory or disk.
-- They start from an empty register, and show that every change keeps it sound. Nothing confirms that a data folder is still sound when it's opened. If it was edited by hand, its cuts may not add up, a defect may be off its reel, and holds and releases may be wrong.
+- They start from an empty register, and show that every change keeps it sound. Nothing confirms that a data folder is still sound when it's opened. If it was edited by hand, its cuts may not add up, an open defect may be off its reel, and holds and releases may be wrong.
 - They're about what a step accepts and saves. Reading the request, the limits and defaults of its fields, which refusal it gets, committing the change and the rest of the reply are only tested.
 
 **Checked at every change.** A change that fails a check isn't saved.
