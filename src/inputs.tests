@@ -2,8 +2,8 @@
 import json
 import server/scenarios { Reply, anonymous }
 import ./mill {
-  add_reel, clear, clerk, cut, every_write, signed_in, flag, flag_patch, inspector, layout_json,
-  planner, refusal, release, release_json, roll, roll_ids, section, ship, with_server,
+  add_reel, clear, clerk, cut, every_write, four_rolls, signed_in, flag, flag_patch, inspector,
+  layout_json, planner, refusal, release, release_json, roll, roll_ids, section, ship, with_server,
 }
 
 with scenarios
@@ -68,6 +68,15 @@ fn register() -> List<Text> {
   paths.map(path => clerk().get(path).body)
 }
 
+// A field's path spells the first 100 bytes of its name as the request's JSON did, apart from DEL.
+fn expect_path_to(name: Str, path: Str) {
+  quoted = json.quote(name)
+  spelled = quoted[1..quoted.size - 1]
+  ending = if spelled.size > 100 { "..." } else { "" }
+  expect path.trim_prefix("sections[0].").trim_prefix("strips[0].")
+    == spelled.first_bytes(100).replace("\u{7f}", "\u{fffd}") + ending
+}
+
 table Value | json: Str {
   null      | "null"
   boolean   | "false"
@@ -90,7 +99,7 @@ test "no write is saved with a field that it doesn't have, at any depth" (
         if byte != '{' { continue }
         (head, rest) = (body[..at + 1], body[at + 1..])
         comma = if rest == "}" { "" } else { "," }
-        expect unknown_name(signed_in(who).post(path, "{head}{field}{comma}{rest}")).ends_with(name)
+        expect_path_to(name, unknown_name(signed_in(who).post(path, "{head}{field}{comma}{rest}")))
       }
 
       expect register() == before
@@ -136,5 +145,13 @@ test "no write is saved with a parameter in its URL, and 401 and 403 come first"
       expect register() == before
       expect signed_in(who).post("{path}?", body).status() is 200 | 201
     }
+  })
+}
+
+test "a field with an odd name is refused, and named as it was spelled" {
+  name = each("a\"x", "\u{7f}x", "\u{1}".repeat(30))
+  with_server(() => {
+    body = json.object().put(name, 1).finish()
+    expect_path_to(name, unknown_name(clerk().post("/rolls/{four_rolls("A")[0]}/ship", body)))
   })
 }
