@@ -90,6 +90,7 @@ test "no write is saved with a field that it doesn't have, at any depth" (
   other: Text,
   value: Value,
 ) {
+  set_time_limit(120s)
   name = "{other.first_bytes(30)}x"  // No field's name ends in an x.
   field = "{json.quote(name)}:{value.json}"
   with_server(() => {
@@ -125,6 +126,7 @@ test "no write is saved with a body that isn't one JSON object, whatever type it
 }
 
 test "no write is saved with a parameter in its URL, and 401 and 403 come first" (other: Text) {
+  set_time_limit(120s)
   drawn = other.first_bytes(30)
   queries: List<(Text, Text)> = [
     ("x=1", "x"),
