@@ -135,3 +135,22 @@ test "a streak to the planned end is cleared and flagged shorter, and its reel i
     expect listed.int_at("items.0.length_mm") == 3_000_000
   })
 }
+
+test "a streak to the reel's end doesn't grow with the reel" {
+  with_server(() => {
+    _ = add_reel("C")
+    streak = inspector().post("/reels/C/defects", `{"across_mm":50,"along_mm":0,"length_mm":1000}`)
+    expect streak.int_at("width_mm") == 1 and streak.int_at("length_mm") == 1000
+    expect correct("C", 100, 1100).status() == 201
+
+    refused = flag("C", 0, 1100)
+    expect refusal(refused) == "422 off_reel"
+    expect refused.text_at("message")
+      == "Positions on this reel go up to 99 mm across and 1099 mm along."
+
+    rolls = roll_ids(cut("/reels/C", [section(1000, [roll(100)]), section(100, [roll(100)])]))
+    expect refusal(ship(rolls[0])) == "409 held"
+    expect ship(rolls[1]).status() == 200
+    expect clerk().get("/defects/{streak.text_at("id")}").body == streak.body
+  })
+}

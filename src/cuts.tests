@@ -230,3 +230,57 @@ test "a mismatch counts sections in the order that they were entered" {
       == "The strips of sections[0] add up to 99 mm, but the width is 100 mm."
   })
 }
+
+test "a customer has 1 to 100 characters, or is null" {
+  with_server(() => {
+    _ = add_reel("A")
+    layout =
+      `{"sections":[{"length_mm":1000,"strips":[{"kind":"roll","width_mm":100,"customer":null}]}]}`
+    for customer in ["", "ж".repeat(101)] {
+      refused = planner().post("/reels/A/cut", layout.replace("null", json.quote(customer)))
+      expect bad_field(refused) == "sections[0].strips[0].customer"
+      expect clerk().get("/reels/A").json_at("is_cut") == "false"
+    }
+
+    made = planner().post("/reels/A/cut", layout)
+    expect made.status() == 201 and made.json_at("rolls.0.customer") == "null"
+  })
+}
+
+test "paper that has been used is refused before a layout that doesn't add up" {
+  with_server(() => {
+    _ = add_reel("B")
+    too_small = [section(999, [roll(99)])]
+    refused = cut("/reels/B", too_small)
+    expect refusal(refused) == "422 lengths_mismatch"
+    expect refused.text_at("message") == "The sections add up to 999 mm, but the length is 1000 mm."
+
+    id = roll_ids(cut("/reels/B", [section(1000, [roll(100)])]))[0]
+    expect refusal(cut("/reels/B", too_small)) == "409 already_cut"
+    expect ship(id).status() == 200
+    expect refusal(cut("/rolls/{id}", too_small)) == "409 already_shipped"
+    expect refusal(clerk().get("/rolls/{id}/cut")) == "404 not_cut"
+  })
+}
+
+test "after a restart, a cut's key still gets the first reply, and can't be used for another layout" {
+  with_server(() => {
+    _ = add_reel("D")
+    retrying = planner().with_header("idempotency-key", "k1")
+    whole = layout_json([section(1000, [roll(100)])])
+    first = retrying.post("/reels/D/cut", whole)
+    _ = flag("D", 0, 0)
+
+    kill()
+    start([])
+    repeat = retrying.post("/reels/D/cut", whole)
+    expect repeat.status() == 201 and repeat.body == first.body
+    expect repeat.json_at("rolls.0.can_ship") == "true"
+    halves = layout_json([section(1000, [roll(50), roll(50)])])
+    expect refusal(retrying.post("/reels/D/cut", halves)) == "409 key_reused"
+
+    shown = clerk().get("/reels/D/cut")
+    expect roll_ids(shown) == roll_ids(first) and shown.json_at("rolls.0.is_held") == "true"
+    expect refusal(ship(roll_ids(first)[0])) == "409 held"
+  })
+}

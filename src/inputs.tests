@@ -157,3 +157,32 @@ test "a field with an odd name is refused, and named as it was spelled" {
     expect_path_to(name, unknown_name(clerk().post("/rolls/{four_rolls("A")[0]}/ship", body)))
   })
 }
+
+test "reading one record ignores a parameter, and a list refuses one before it looks for its id" {
+  with_server(() => {
+    id = four_rolls("D")[0]
+    defect = flag("D", 0, 0).text_at("id")
+    for path in ["/reels/D", "/reels/D/cut", "/rolls/{id}", "/defects/{defect}"] {
+      shown = clerk().get("{path}?x=1")
+      expect shown.status() == 200 and shown.body == clerk().get(path).body
+    }
+
+    for path in ["/reels/NONE/defects", "/rolls/NONE/defects", "/defects/NONE/releases"] {
+      expect clerk().get(path).status() == 404
+      expect unknown_name(clerk().get("{path}?x=1")) == "x"
+    }
+  })
+}
+
+test "shipping and clearing check the role, the URL, the body and the id, in that order" {
+  (path, who, job) =
+    each(("/rolls/NONE/ship", "cleo", "clerk"), ("/defects/NONE/clear", "ida", "inspector"))
+  with_server(() => {
+    by_reader = signed_in("rae").post("{path}?x=1", `{"y": 1}`)
+    expect refusal(by_reader) == "403 wrong_role"
+    expect by_reader.text_at("message") == "This is the {job}'s job."
+    expect unknown_name(signed_in(who).post("{path}?x=1", `{"y": 1}`)) == "x"
+    expect unknown_name(signed_in(who).post(path, `{"y": 1}`)) == "y"
+    expect signed_in(who).post(path, "").status() == 404
+  })
+}

@@ -4,12 +4,13 @@ import server/scenarios { Reply, TestClient, as_user, served_routes }
 import ./main
 import ./slitting { Section, Strip }
 
-const staff_file = """
+pub const staff_file = """
   pat 1 [REDACTED]pat
   pia 1 [REDACTED]pia
   ida 2 [REDACTED]ida
   ian 2 [REDACTED]ian
   cleo 3 [REDACTED]cleo
+  rae 4 [REDACTED]rae
   """
 
 pub fn with_server(scene: fn()) {

@@ -3,7 +3,7 @@ import codec
 import sha256
 import tasks
 import server/scenarios {
-  anonymous, checkpoint, kill, reload_config, remove_file, run_command, set_disk_fault, wait,
+  anonymous, checkpoint, kill, reload_config, remove_file, run_command, set_disk_fault, start, wait,
   write_file,
 }
 import ./mill { add_reel, flag, inspector, signed_in, with_server }
@@ -164,6 +164,33 @@ test "the server doesn't start on an invalid staff file" {
     kill()
     write_file("staff.txt", each("{pat}noor 2\n", ""))
     expect run_command("").exit_code == 2
+  })
+}
+
+test "the server starts on a staff file that lists nobody, and works once it lists someone" {
+  with_server(() => {
+    kill()
+    write_file("staff.txt", "# nobody\n")
+    start([])
+    expect statuses(["pat"]) == [401, 503]
+
+    write_file("staff.txt", "# nobody\n{pat}")
+    wait(5s)
+    expect statuses(["pat"]) == [200, 200]
+  })
+}
+
+test "no token works while two people share one" {
+  with_server(() => {
+    since = checkpoint()
+    write_file("staff.txt", "{mill.staff_file}\nnoor 2 token-that-belongs-to-pat\n")
+    wait(5s)
+    expect statuses(["pat", "cleo"]) == [401, 401, 503]
+    expect since.was_logged("staff file:") and not since.was_logged("token-that-belongs-to")
+
+    write_file("staff.txt", mill.staff_file)
+    wait(5s)
+    expect statuses(["pat"]) == [200, 200]
   })
 }
 
