@@ -72,62 +72,22 @@ data NewDefect is Json {
   description: Description = "",
 }
 
-// How much of a flag is saved. The reply is saved with it if it has an idempotency key.
-type Kept = everything | short_description | short_description_and_no_reply
-
-// The hold matters more than the words. Only the store knows whether it has room, and when it's
-// full it takes only small changes, so each refusal is followed by a smaller try.
 fn flag_defect(inspector: Inspector, request: Request, id: Str, new: NewDefect) -> Response {
-  claim before State.flag_defect(_, _, reel_id, flagged, width_mm, length_mm, description) {
-    reel_id == id
-      and flagged.across == new.across_mm
-      and flagged.along == new.along_mm
-      and width_mm == new.width_mm
-      and length_mm == new.length_mm
-      and (description == new.description or description == new.description.first_chars(30))
-  }
-
   // Words are dropped only once the whole flag has been refused for lack of room.
-  claim before save_flag(_, _, _, _, kept) {
-    kept is :everything or save_flag(kept: :everything) failed error.Error { status: 507, .. }
-  }
-
-  save_flag(inspector, request, id, new, :everything) catch error.Error { status: 507, .. } {
-    save_flag(
-      inspector, request, id, new, :short_description,
-    ) catch error.Error { status: 507, .. } {
-      save_flag(inspector, request, id, new, :short_description_and_no_reply)
-    }
-  }
-}
-
-fn save_flag(
-  inspector: Inspector,
-  request: Request,
-  id: Str,
-  new: NewDefect,
-  kept: Kept,
-) -> Response {
   claim before State.flag_defect(_, _, reel_id, flagged, width_mm, length_mm, saved) {
     reel_id == id
       and flagged.across == new.across_mm
       and flagged.along == new.along_mm
       and width_mm == new.width_mm
       and length_mm == new.length_mm
-      and saved
-        == if kept is :everything { new.description[..] } else { new.description.first_chars(30) }
+      and (saved == new.description
+        or (saved == new.description.first_chars(30)
+          and reserve.write_once(attempt: :flag) failed error.Error { status: 507, .. }))
   }
 
   position = Position { across: new.across_mm, along: new.along_mm }
-  description = if kept is :everything {
-    new.description[..]
-  } else {
-    new.description.first_chars(30)
-  }
-
-  database.write(request, inspector.caller, (state, tx) => {
-    // The reply isn't secret, but this is how to keep the store from saving it.
-    if kept is :short_description_and_no_reply { tx.mark_response_secret() }
+  reserve.write(request, inspector.caller, :flag, (state, tx, attempt) => {
+    description = attempt.kept_of(new.description)
     defect_id = state.flag_defect(edit tx, id, position, new.width_mm, new.length_mm, description)
     Created(view(defect_id, state.defect(defect_id))).respond()
   })
@@ -143,7 +103,7 @@ fn clear_defect(
   claim before State.clear_defect(_, _, cleared) { cleared == id }
 
   inputs.check_no_fields(body, fields)
-  reserve.write(request, inspector.caller, (state, tx) => {
+  reserve.write(request, inspector.caller, :stamp, (state, tx, _) => {
     state.clear_defect(tx, id)
     http.json_of(200, view(id, state.defect(id)))
   })

@@ -83,7 +83,7 @@ fn ship_roll(
   claim before State.ship_roll(_, _, shipped) { shipped == id }
 
   inputs.check_no_fields(body, fields)
-  reserve.write(request, clerk.caller, (state, tx) => {
+  reserve.write(request, clerk.caller, :stamp, (state, tx, _) => {
     state.ship_roll(tx, id)
     http.json_of(200, view_one(state, id))
   })

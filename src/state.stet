@@ -490,8 +490,6 @@ pub fn State.flag_defect(
     )
   }
 
-  // A full store refuses new rows but still lets rolls ship, so it mustn't refuse what stops them.
-  tx.allow_when_full()
   id = tx.new_id()
   @defects.insert(id, Defect {
     reel: reel_id,
