@@ -1,11 +1,12 @@
 // Fills the built server's memory with cuts, to see that inspectors can still stop a bad roll,
 // and that a key doesn't stop a shipment or a clearing.
 import exec
-import io
 import json { Json }
-import settings
 import uuid
 import web
+import ./harness {
+  client, ensure, stop, Cut, Layout, NewDefect, NewRelease, NewSize, Reel, Roll, Section, Strip,
+}
 
 const roll_count = 200
 
@@ -13,48 +14,15 @@ const roll_count = 200
 // the store can refuse it with 507.
 const memory_limit: Setting = "128M"
 
-data Strip { kind: Text = "roll", width_mm: Int = 1, customer: Text }
-data Section { length_mm: Int = 1, strips: List<Strip> }
-data Layout is Json { sections: List<Section> }
-data Reel is Json { id: Text, width_mm: Int = roll_count, length_mm: Int = 1 }
-
-data NewDefect is Json {
-  across_mm: Int,
-  along_mm: Int = 0,
-  width_mm: Int = 1,
-  length_mm: Int = 1,
-  description: Text = "hole",
-}
-
-data NewSize is Json { width_mm: Int, length_mm: Int }
-data NewRelease is Json { roll: Text, reason: Text = "sound" }
-data Row { id: Text }
-data Cut is Json { rolls: List<Row> }
 data Defect is Json { id: Text, description: Text, cleared: Stamp? }
-data Roll is Json { status: Text, held_by: List<Text>, hold_count: Int }
 data Stamp { by: Text }
 data Refusal is Json { error: Text }
 
 fn start(memory: Setting, folder: Setting = "data") -> exec.Child {
-  program = settings.program("PROGRAM") else panic("PROGRAM isn't set")
-  options = exec.Start {
-    output: :pipe,
-    error: :inherit,
-    settings: [
-      exec.EnvVar { name: "STET_MEMORY", value: memory },
-      exec.EnvVar { name: "DATA", value: folder },
-    ],
-    overrides: exec.any_environment(),
-  }
-
-  :started(server) = exec.start(program, options) else panic("the server didn't start")
-  if Exec.stream(server, :output)?.next() is none { panic("the server didn't start") }
-  server
-}
-
-fn client(job: Str) -> web.Client {
-  url = settings.url("URL") else panic("URL isn't set")
-  web.Client { site: web.site(url), auth: web.bearer_from_secret("test-token-of-the-{job}", url) }
+  harness.start([
+    exec.EnvVar { name: "STET_MEMORY", value: memory },
+    exec.EnvVar { name: "DATA", value: folder },
+  ])
 }
 
 fn post(staff: web.Client, path: Url, body: Str, key: Str? = none) -> web.Response {
@@ -67,16 +35,15 @@ fn post(staff: web.Client, path: Url, body: Str, key: Str? = none) -> web.Respon
 
 fn status_of(staff: web.Client, path: Url, body: Str) -> Int { post(staff, path, body).status }
 
-fn ensure(holds: Bool, what: Str) {
-  if not holds { panic("expected that {what}") }
-}
+// It fits the layouts of `layout_for`.
+fn reel_json(id: Str) -> Text { json.encode(Reel { id, width_mm: roll_count, length_mm: 1 }) }
 
 // Registers and cuts reels until there's no room even for a reel. Near the limit, the store refuses
 // a cut with 507, unless the runtime has already stopped it with 503.
 fn fill(planner: web.Client, layout: Str, refusals_in_a_row: Int = 1) {
   var refused = 0
   for index in 0..50_000 {
-    status = status_of(planner, "/reels", json.encode(Reel { id: "R-{index}" }))
+    status = status_of(planner, "/reels", reel_json("R-{index}"))
     refused = if status == 507 { refused + 1 } else { 0 }
     if refused == refusals_in_a_row { return }
     if refused > 0 { continue }
@@ -91,14 +58,13 @@ fn fill(planner: web.Client, layout: Str, refusals_in_a_row: Int = 1) {
 }
 
 fn layout_for(customer: Str) -> Text {
-  json.encode(Layout {
-    sections: [Section { strips: List.filled(roll_count, Strip { customer }) }],
-  })
+  strips = List.filled(roll_count, Strip { width_mm: 1, customer })
+  json.encode(Layout { sections: [Section { length_mm: 1, strips }] })
 }
 
 // Returns the rolls of a new reel.
-fn cut_reel(planner: web.Client, id: Str, layout: Str) -> List<Row> {
-  _ = planner.post("/reels", :json(json.encode(Reel { id })))
+fn cut_reel(planner: web.Client, id: Str, layout: Str) -> List<Roll> {
+  _ = planner.post("/reels", :json(reel_json(id)))
   planner.post_json<Cut>("/reels/{id}/cut", layout).rolls
 }
 
@@ -112,7 +78,7 @@ fn flag_at_length(inspector: web.Client, across_mm: Int, key: Str) -> Defect {
 }
 
 // A cut needs more room than a flag, so the first few may still be kept whole.
-fn flag_until_shortened(inspector: web.Client, clerk: web.Client, roll: Row) {
+fn flag_until_shortened(inspector: web.Client, clerk: web.Client, roll: Roll) {
   for count in 1..=2000 {
     defect = flag_at_length(inspector, 0, "long-{count}")
     if defect.description == long_description { continue }
@@ -143,7 +109,7 @@ const description_sizes = [0, 30, 31, 200, 500, 1000]
 
 // Flags in each of those ways in turn, until a flag is refused. After each, it ships without a key
 // and with the flag's.
-fn flag_until_refused(clerk: web.Client, edit free_rolls: List<Row>) {
+fn flag_until_refused(clerk: web.Client, edit free_rolls: List<Roll>) {
   senders = inspectors.map(name => client(name))
   var count = 0, is_patch = false
   loop {
@@ -192,7 +158,7 @@ fn flag_until_refused(clerk: web.Client, edit free_rolls: List<Row>) {
 
 fn ship_one(
   clerk: web.Client,
-  edit free_rolls: List<Row>,
+  edit free_rolls: List<Roll>,
   padding: Size = 0,
   key: Str? = none,
 ) -> Bool {
@@ -226,7 +192,11 @@ fn try_flags() {
   )
 
   for across_mm, roll in rolls {
-    flagged = status_of(inspector, "/reels/FIRST/defects", json.encode(NewDefect { across_mm }))
+    flagged = status_of(inspector, "/reels/FIRST/defects", json.encode(NewDefect {
+      across_mm,
+      description: "hole",
+    }))
+
     shipped = status_of(clerk, "/rolls/{roll.id}/ship", "\{}")
     ensure(
       flagged == 201 and shipped == 409,
@@ -259,7 +229,7 @@ fn try_flags() {
 
   // Large requests are the first that the runtime would stop at the very end of the reserve.
   for padding in 0..65_000 by 250 { _ = ship_one(clerk, edit free_rolls, padding) }
-  ensure(exec.stop(server, :term, 10s) is :exited(0), "the server stops cleanly")
+  stop(server)
 
   server = start("256M")
   refused = free_rolls.last() else panic("expected that a shipment was refused")
@@ -267,7 +237,7 @@ fn try_flags() {
     clerk.get_json<Roll>("/rolls/{refused.id}").status == "in_stock",
     "a roll whose shipment was refused stays in stock",
   )
-  ensure(exec.stop(server, :term, 10s) is :exited(0), "the server stops cleanly")
+  stop(server)
 }
 
 // A shipment or a clearing, with the key that it's sent with.
@@ -351,25 +321,14 @@ fn try_keys() {
 
   fill(planner, layout_for("x".repeat(100)), refusals_in_a_row: 50)
   replies = writes.map(write => write.save())
-  ensure(exec.stop(server, :term, 10s) is :exited(0), "the server stops cleanly")
+  stop(server)
 
   server = start(memory_limit, "keyed")
   ensure(writes.map(write => write.shown()) == replies, "they all outlast a restart")
-  ensure(exec.stop(server, :term, 10s) is :exited(0), "the server stops cleanly")
+  stop(server)
 }
 
 fn main() {
-  io.save(
-    "staff.txt",
-    """
-      pat 1 test-token-of-the-planner
-      ida 2 test-token-of-the-inspector
-      {"i".repeat(255)} 2 test-token-of-the-inspector-with-the-longest-name
-      cleo 3 test-token-of-the-clerk
-      {"c".repeat(255)} 3 test-token-of-the-clerk-with-the-longest-name
-      """,
-  )
-
   try_keys()
   try_flags()
 }

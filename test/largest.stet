@@ -1,48 +1,19 @@
 // Runs the largest input that the limits allow through the built server, and then kills it to see
 // that the register is really on the disk.
 import exec
-import io
 import json { Json }
-import settings
 import tasks
-import web
+import ./harness {
+  client, ensure, start, stop, Cut, Layout, NewDefect, NewSize, Page, Reel, Row, Section, Strip,
+}
 
 const side = 1_000_000_000
 const roll_count = 2000
 const defect_count = 10_000
 const roll_width = side / roll_count
 
-data Strip { kind: Text = "roll", width_mm: Int, customer: Text }
-data Section { length_mm: Int, strips: List<Strip> }
-
-data Layout is Json {
-  sections: List<Section>,
-  sections_from: Text = "start",
-  strips_from: Text = "front",
-}
-
-data Reel is Json { id: Text, width_mm: Int, length_mm: Int }
-data NewSize is Json { width_mm: Int, length_mm: Int }
 data Correction { was_width_mm: Int }
 data Corrected is Json { width_mm: Int, corrections: List<Correction> }
-data NewDefect is Json { across_mm: Int, along_mm: Int, description: Text }
-data Row is Json { id: Text }
-data Roll is Json { id: Text, status: Text, held_by: List<Text> }
-data Cut is Json { rolls: List<Roll> }
-data Page is Json { items: List<Row> }
-
-fn start() -> exec.Child {
-  program = settings.program("PROGRAM") else panic("PROGRAM isn't set")
-  options = exec.Start { output: :pipe, error: :inherit, overrides: exec.any_environment() }
-  :started(server) = exec.start(program, options) else panic("the server didn't start")
-  if Exec.stream(server, :output)?.next() is none { panic("the server didn't start") }
-  server
-}
-
-fn client(job: Str) -> web.Client {
-  url = settings.url("URL") else panic("URL isn't set")
-  web.Client { site: web.site(url), auth: web.bearer_from_secret("test-token-of-the-{job}", url) }
-}
 
 fn strips(count: Int, width_mm: Int) -> List<Strip> {
   List.filled(count, Strip { width_mm, customer: "🧻".repeat(100) })
@@ -53,20 +24,7 @@ fn at_length<T: Json>(body: T) -> Text {
   json.pretty(json.encode(body), "    ").replace("🧻", `\ud83e\uddfb`)
 }
 
-fn ensure(holds: Bool, what: Str) {
-  if not holds { panic("expected that {what}") }
-}
-
 fn main() {
-  io.save(
-    "staff.txt",
-    """
-      pat 1 test-token-of-the-planner
-      ida 2 test-token-of-the-inspector
-      cleo 3 test-token-of-the-clerk
-      """,
-  )
-
   var server = start()
   (planner, inspector, clerk) = (client("planner"), client("inspector"), client("clerk"))
   _ = planner.post_json<Row>("/reels", at_length(Reel {
@@ -121,5 +79,5 @@ fn main() {
   ensure(saved[roll_count - 1].status == "shipped", "the shipment is kept")
   ensure(saved[1].held_by == rolls[1].held_by[1..], "the other defects still hold the roll")
   ensure(clerk.get_json<Cut>("/rolls/{rolls[0].id}/cut").rolls == children, "the cut is kept")
-  ensure(exec.stop(server, :term, 10s) is :exited(0), "the server stops cleanly")
+  stop(server)
 }

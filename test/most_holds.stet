@@ -1,56 +1,20 @@
 // Has every defect of a reel hold every roll in the built server, and then passes releases down
 // through many pieces and many generations.
-import exec
-import io
-import json { Json }
-import settings
+import json
 import tasks
 import web
+import ./harness {
+  client, ensure, start, stop, Cut, Layout, NewDefect, NewRelease, Page, Reel, Roll, Row, Section,
+  Strip,
+}
 
 const roll_count = 2000
 const defect_count = 10_000
 const generations = 1000
 
-data Strip { kind: Text = "roll", width_mm: Int = 1 }
-data Section { length_mm: Int, strips: List<Strip> }
-
-data Layout is Json {
-  sections: List<Section>,
-  sections_from: Text = "start",
-  strips_from: Text = "front",
-}
-
-data Reel is Json { id: Text, width_mm: Int = roll_count, length_mm: Int = 1000 }
-
-data NewDefect is Json {
-  across_mm: Int = 0,
-  along_mm: Int = 0,
-  width_mm: Int = roll_count,
-  length_mm: Int = 1000,
-}
-
-data NewRelease is Json { roll: Text, reason: Text = "sound" }
-data Row is Json { id: Text }
-data Roll is Json { id: Text, held_by: List<Text>, hold_count: Int }
-data Cut is Json { rolls: List<Roll> }
-data Page is Json { items: List<Row>, next: Text? }
-
-fn start() -> exec.Child {
-  program = settings.program("PROGRAM") else panic("PROGRAM isn't set")
-  options = exec.Start { output: :pipe, error: :inherit, overrides: exec.any_environment() }
-  :started(server) = exec.start(program, options) else panic("the server didn't start")
-  if Exec.stream(server, :output)?.next() is none { panic("the server didn't start") }
-  server
-}
-
-fn client(job: Str) -> web.Client {
-  url = settings.url("URL") else panic("URL isn't set")
-  web.Client { site: web.site(url), auth: web.bearer_from_secret("test-token-of-the-{job}", url) }
-}
-
-fn ensure(holds: Bool, what: Str) {
-  if not holds { panic("expected that {what}") }
-}
+const reel = Reel { id: "BAD", width_mm: roll_count, length_mm: 1000 }
+const whole_reel = NewDefect { across_mm: 0, width_mm: reel.width_mm, length_mm: reel.length_mm }
+const strip = Strip { width_mm: 1 }
 
 // Follows a list through all of its pages.
 fn all_ids<E>(page_at: fn(Str) -> Page fails E) -> List<Text> {
@@ -67,7 +31,7 @@ fn rolls_held_by(clerk: web.Client, defect: Str) -> List<Text> {
 }
 
 fn cut_roll(planner: web.Client, id: Str, lengths: [Int]) -> List<Roll> {
-  sections = lengths.map(length_mm => Section { length_mm, strips: [Strip {}] })
+  sections = lengths.map(length_mm => Section { length_mm, strips: [strip] })
   planner.post_json<Cut>("/rolls/{id}/cut", json.encode(Layout { sections })).rolls
 }
 
@@ -76,28 +40,17 @@ fn release(inspector: web.Client, defect: Str, roll: Str) {
 }
 
 fn main() {
-  io.save(
-    "staff.txt",
-    """
-      pat 1 test-token-of-the-planner
-      ida 2 test-token-of-the-inspector
-      cleo 3 test-token-of-the-clerk
-      """,
-  )
-
   server = start()
   (planner, inspector, clerk) = (client("planner"), client("inspector"), client("clerk"))
-  _ = planner.post_json<Row>("/reels", json.encode(Reel { id: "BAD" }))
+  _ = planner.post_json<Row>("/reels", json.encode(reel))
   _ = tasks.map_index(20, worker => {
     for _ in worker..defect_count by 20 {
-      _ = inspector.post_json<Row>("/reels/BAD/defects", json.encode(NewDefect {}))
+      _ = inspector.post_json<Row>("/reels/BAD/defects", json.encode(whole_reel))
     }
   })
 
   defects = all_ids(from => clerk.get_json<Page>("/reels/BAD/defects?limit=200&from={from}"))
-  slit = Layout {
-    sections: [Section { length_mm: 1000, strips: List.filled(roll_count, Strip {}) }],
-  }
+  slit = Layout { sections: [Section { length_mm: 1000, strips: List.filled(roll_count, strip) }] }
 
   began = Clock.monotonic()
   rolls = planner.post_json<Cut>("/reels/BAD/cut", json.encode(slit)).rolls
@@ -154,5 +107,5 @@ fn main() {
       == rolls[1..].map(roll => roll.id) + line[..generations - 2],
     "a defect holds the generations before its release",
   )
-  ensure(exec.stop(server, :term, 10s) is :exited(0), "the server stops cleanly")
+  stop(server)
 }
