@@ -77,6 +77,13 @@ fn flag_at_length(inspector: web.Client, across_mm: Int, key: Str) -> Defect {
   response.parse_json<Defect>()
 }
 
+fn check_description_is_whole(inspector: web.Client) {
+  ensure(
+    flag_at_length(inspector, 1, "early").description == long_description,
+    "a description is kept whole while there's room",
+  )
+}
+
 // A cut needs more room than a flag, so the first few may still be kept whole.
 fn flag_until_shortened(inspector: web.Client, clerk: web.Client, roll: Roll) {
   for count in 1..=2000 {
@@ -107,52 +114,61 @@ const key_sizes = [0, 36, 255]
 const characters = ["x", "ж", "🧻", "\u{1}"]
 const description_sizes = [0, 30, 31, 200, 500, 1000]
 
-// Flags in each of those ways in turn, until a flag is refused. After each, it ships without a key
-// and with the flag's.
+data Sender { name: Text, key_size: Size }
+data Flag { sender: Sender, character: Text, size: Size, is_patch: Bool = false }
+
+// Every mix of those, first as patches and then as points.
+fn flags_of_every_size() -> List<Flag> {
+  senders = key_sizes.flat_map(key_size => inspectors.map(name => Sender { name, key_size }))
+  points = description_sizes.flat_map(size => {
+    characters.flat_map(character => senders.map(sender => Flag { sender, character, size }))
+  })
+
+  points.map(point => Flag { ..point, is_patch: true }) + points
+}
+
+// `count` makes each flag's key new, and moves a point across its reel.
+fn Flag.key(self, count: Int) -> Text? {
+  if @sender.key_size == 0 { none } else { "{count}".pad_end(@sender.key_size, 'k') }
+}
+
+fn Flag.send(self, count: Int) -> web.Response {
+  description = @character.repeat(@size)
+  point = NewDefect { across_mm: count % roll_count, description }
+  patch = NewDefect {
+    across_mm: half,
+    along_mm: half,
+    width_mm: half,
+    length_mm: half,
+    description,
+  }
+
+  (reel, sent) = if @is_patch { (largest_reel.id, patch) } else { (longest_reel_id, point) }
+  post(client(@sender.name), "/reels/{reel}/defects", json.encode(sent), @key(count))
+}
+
+// Sends those flags in turn until one is refused, and by then no roll may ship. After each, it
+// ships without a key and with the flag's.
 fn flag_until_refused(clerk: web.Client, edit free_rolls: List<Roll>) {
-  senders = inspectors.map(name => client(name))
-  var count = 0, is_patch = false
+  flags = flags_of_every_size()
+  var count = 0
   loop {
-    is_patch = not is_patch
-    for size in description_sizes {
-      for character in characters {
-        for key_size in key_sizes {
-          for inspector in senders {
-            count += 1
-            key = if key_size == 0 { none } else { some("{count}".pad_end(key_size, 'k')) }
-            point = NewDefect { across_mm: count % roll_count, description: character.repeat(size) }
-            patch = NewDefect {
-              ..point,
-              across_mm: half,
-              along_mm: half,
-              width_mm: half,
-              length_mm: half,
-            }
-
-            (reel, sent) = if is_patch {
-              (largest_reel.id, patch)
-            } else {
-              (longest_reel_id, point)
-            }
-
-            flagged = post(inspector, "/reels/{reel}/defects", json.encode(sent), key)
-            has_shipped =
-              [none, key].map(sent_key => ship_one(clerk, edit free_rolls, key: sent_key)).has(true)
-            if flagged.status != 201 {
-              ensure(flagged.status >= 500, "flags run out of memory, and not into another limit")
-              ensure(not has_shipped, "shipping stops first, but flag {count} got {flagged.status}")
-              return
-            }
-
-            kept = flagged.parse_json<Defect>().description
-            ensure(
-              kept == sent.description or kept == character.repeat(min(size, 30)),
-              "all of a description is kept, or else its first 30 characters",
-            )
-          }
-        }
-      }
+    flag = flags[count % flags.size]
+    count += 1
+    flagged = flag.send(count)
+    has_shipped =
+      [none, flag.key(count)].map(key => ship_one(clerk, edit free_rolls, key: key)).has(true)
+    if flagged.status != 201 {
+      ensure(flagged.status >= 500, "flags run out of memory, and not into another limit")
+      ensure(not has_shipped, "shipping stops first, but flag {count} got {flagged.status}")
+      return
     }
+
+    kept = flagged.parse_json<Defect>().description
+    ensure(
+      [flag.size, min(flag.size, 30)].any(size => kept == flag.character.repeat(size)),
+      "all of a description is kept, or else its first 30 characters",
+    )
   }
 }
 
@@ -169,8 +185,65 @@ fn ship_one(
   status == 200
 }
 
+fn check_too_long_description(inspector: web.Client) {
+  too_long = json.encode(NewDefect { across_mm: 0, description: "x".repeat(1001) })
+  ensure(
+    status_of(inspector, "/reels/LONG/defects", too_long) == 400,
+    "1,001 characters are refused",
+  )
+}
+
+// `rolls` are those of reel FIRST.
+fn hold_each(inspector: web.Client, clerk: web.Client, rolls: [Roll]) {
+  for across_mm, roll in rolls {
+    hole = json.encode(NewDefect { across_mm, description: "hole" })
+    flagged = status_of(inspector, "/reels/FIRST/defects", hole)
+    shipped = status_of(clerk, "/rolls/{roll.id}/ship", "\{}")
+    ensure(
+      flagged == 201 and shipped == 409,
+      "a defect holds its roll, but flagging got {flagged} and shipping {shipped}",
+    )
+  }
+}
+
+fn check_release_is_refused(inspector: web.Client, held: Roll) {
+  defect = inspector.get_json<Roll>("/rolls/{held.id}").held_by[0]
+  release = json.encode(NewRelease { roll: held.id })
+  ensure(
+    status_of(inspector, "/defects/{defect}/releases", release) == 507,
+    "a release can't use the room that's kept for flags",
+  )
+}
+
+fn check_correction_is_refused(planner: web.Client) {
+  smallest = json.encode(NewSize { width_mm: 1, length_mm: 1 })
+  ensure(
+    status_of(planner, "/reels/{largest_reel.id}/corrections", smallest) == 507,
+    "a correction can't use the room that's kept for flags",
+  )
+
+  ensure(
+    planner.get_json<Reel>("/reels/{largest_reel.id}") == largest_reel,
+    "the reel keeps its size",
+  )
+}
+
+// Large requests are the first that the runtime would stop at the very end of the reserve.
+fn ship_with_large_bodies(clerk: web.Client, edit free_rolls: List<Roll>) {
+  for padding in 0..65_000 by 250 { _ = ship_one(clerk, edit free_rolls, padding) }
+}
+
+fn check_in_stock_after_restart(clerk: web.Client, refused: Roll) {
+  server = start("256M")
+  ensure(
+    clerk.get_json<Roll>("/rolls/{refused.id}").status == "in_stock",
+    "a roll whose shipment was refused stays in stock",
+  )
+  stop(server)
+}
+
 fn try_flags() {
-  var server = start(memory_limit)
+  server = start(memory_limit)
   (planner, inspector, clerk) = (client("planner"), client("inspector"), client("clerk"))
   layout = layout_for("x".repeat(100))
   rolls = cut_reel(planner, "FIRST", layout)
@@ -178,66 +251,20 @@ fn try_flags() {
   _ = planner.post("/reels", :json(json.encode(largest_reel)))
   var free_rolls = List.filled_by(20, index => cut_reel(planner, "FREE-{index}", layout)).join([])
   described = cut_reel(planner, "LONG", layout)[0]
-  ensure(
-    flag_at_length(inspector, 1, "early").description == long_description,
-    "a description is kept whole while there's room",
-  )
+  check_description_is_whole(inspector)
 
   fill(planner, layout)
   flag_until_shortened(inspector, clerk, described)
-  too_long = json.encode(NewDefect { across_mm: 0, description: "x".repeat(1001) })
-  ensure(
-    status_of(inspector, "/reels/LONG/defects", too_long) == 400,
-    "1,001 characters are refused",
-  )
-
-  for across_mm, roll in rolls {
-    flagged = status_of(inspector, "/reels/FIRST/defects", json.encode(NewDefect {
-      across_mm,
-      description: "hole",
-    }))
-
-    shipped = status_of(clerk, "/rolls/{roll.id}/ship", "\{}")
-    ensure(
-      flagged == 201 and shipped == 409,
-      "a defect holds its roll, but flagging got {flagged} and shipping {shipped}",
-    )
-  }
-
-  defect = clerk.get_json<Roll>("/rolls/{rolls[0].id}").held_by[0]
-  ensure(
-    status_of(inspector, "/defects/{defect}/releases", json.encode(NewRelease {
-      roll: rolls[0].id,
-    })) == 507,
-    "a release can't use the room that's kept for flags",
-  )
-
-  ensure(
-    status_of(planner, "/reels/{largest_reel.id}/corrections", json.encode(NewSize {
-      width_mm: 1,
-      length_mm: 1,
-    })) == 507,
-    "a correction can't use the room that's kept for flags",
-  )
-
-  ensure(
-    clerk.get_json<Reel>("/reels/{largest_reel.id}") == largest_reel,
-    "the reel keeps its size",
-  )
-
+  check_too_long_description(inspector)
+  hold_each(inspector, clerk, rolls)
+  check_release_is_refused(inspector, rolls[0])
+  check_correction_is_refused(planner)
   flag_until_refused(clerk, edit free_rolls)
-
-  // Large requests are the first that the runtime would stop at the very end of the reserve.
-  for padding in 0..65_000 by 250 { _ = ship_one(clerk, edit free_rolls, padding) }
+  ship_with_large_bodies(clerk, edit free_rolls)
   stop(server)
 
-  server = start("256M")
   refused = free_rolls.last() else panic("expected that a shipment was refused")
-  ensure(
-    clerk.get_json<Roll>("/rolls/{refused.id}").status == "in_stock",
-    "a roll whose shipment was refused stays in stock",
-  )
-  stop(server)
+  check_in_stock_after_restart(clerk, refused)
 }
 
 // A shipment or a clearing, with the key that it's sent with.
