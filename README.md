@@ -194,4 +194,4 @@ Each of those routes gives its step the ids, the measurements, the directions an
 
 **Only tested:** which token is whose, refusing short tokens, following edits to the staff file, that ids sort by age, the order of lists and their pages, that a reel shows all of its corrections in order, opening a register from an older build, refusing unknown fields and parameters, staff acting at once, that flags are accepted for as long as rolls can ship when memory is full, that a key doesn't stop a shipment or a clearing then, and surviving crashes and disk faults.
 
-src/model.tests gives generated work to the server and to a model that cuts up grids of paper squares, and compares their answers, including every combination of filters, page by page. test/largest.stet runs the largest input through the built server, test/most_holds.stet has 10,000 defects hold each of 2,000 rolls, and test/full.stet fills its memory.
+src/model.tests gives generated work to the server and to a model that cuts up grids of paper squares, and compares their answers, including every combination of filters, page by page. test/largest.stet runs the largest input through the built server, test/most_holds.stet has 10,000 defects hold each of 2,000 rolls, and test/full_flags.stet and test/full_keys.stet fill its memory.

@@ -1,72 +1,14 @@
-// Fills the built server's memory with cuts, to see that inspectors can still stop a bad roll,
-// and that a key doesn't stop a shipment or a clearing.
-import exec
+// Fills the built server's memory with cuts, to see that inspectors can still stop a bad roll.
 import json { Json }
-import uuid
 import web
-import ./harness {
-  client, ensure, stop, Cut, Layout, NewDefect, NewRelease, NewSize, Reel, Roll, Section, Strip,
+import ./full_memory {
+  characters, cut_reel, description_sizes, fill, layout_for, memory_limit, post, roll_count, start,
+  status_of,
 }
-
-const roll_count = 200
-
-// With less than eight times the size of the program's file, the runtime may stop a request before
-// the store can refuse it with 507.
-const memory_limit: Setting = "128M"
+import ./harness { client, ensure, stop, NewDefect, NewRelease, NewSize, Reel, Roll }
 
 data Defect is Json { id: Text, description: Text, cleared: Stamp? }
 data Stamp { by: Text }
-data Refusal is Json { error: Text }
-
-fn start(memory: Setting, folder: Setting = "data") -> exec.Child {
-  harness.start([
-    exec.EnvVar { name: "STET_MEMORY", value: memory },
-    exec.EnvVar { name: "DATA", value: folder },
-  ])
-}
-
-fn post(staff: web.Client, path: Url, body: Str, key: Str? = none) -> web.Response {
-  var headers = List<(Str, Str)>()
-  if key is some(text) { headers.push(("idempotency-key", text)) }
-  request = web.Request { method: "POST", headers, body: :json(body) }
-  :response(response) = staff.send(path, request) else panic("the server didn't answer")
-  response
-}
-
-fn status_of(staff: web.Client, path: Url, body: Str) -> Int { post(staff, path, body).status }
-
-// It fits the layouts of `layout_for`.
-fn reel_json(id: Str) -> Text { json.encode(Reel { id, width_mm: roll_count, length_mm: 1 }) }
-
-// Registers and cuts reels until there's no room even for a reel. Near the limit, the store refuses
-// a cut with 507, unless the runtime has already stopped it with 503.
-fn fill(planner: web.Client, layout: Str, refusals_in_a_row: Int = 1) {
-  var refused = 0
-  for index in 0..50_000 {
-    status = status_of(planner, "/reels", reel_json("R-{index}"))
-    refused = if status == 507 { refused + 1 } else { 0 }
-    if refused == refusals_in_a_row { return }
-    if refused > 0 { continue }
-    ensure(status == 201, "a reel is registered while there's room")
-    ensure(
-      status_of(planner, "/reels/R-{index}/cut", layout) is 201 | 503 | 507,
-      "a cut is saved, or refused for lack of room",
-    )
-  }
-
-  panic("expected that the memory would fill")
-}
-
-fn layout_for(customer: Str) -> Text {
-  strips = List.filled(roll_count, Strip { width_mm: 1, customer })
-  json.encode(Layout { sections: [Section { length_mm: 1, strips }] })
-}
-
-// Returns the rolls of a new reel.
-fn cut_reel(planner: web.Client, id: Str, layout: Str) -> List<Roll> {
-  _ = planner.post("/reels", :json(reel_json(id)))
-  planner.post_json<Cut>("/reels/{id}/cut", layout).rolls
-}
 
 const long_description = "ж".repeat(1000)
 
@@ -107,12 +49,9 @@ const longest_reel_id = "W".repeat(40)
 const largest_reel = Reel { id: "X".repeat(40), width_mm: 1_000_000_000, length_mm: 1_000_000_000 }
 const half = 500_000_000
 
-// A flag's size also depends on who sends it and on its key, and JSON writes the last of these
-// characters in 6 bytes.
+// A flag's size also depends on who sends it, its key and its description.
 const inspectors = ["inspector", "inspector-with-the-longest-name"]
 const key_sizes = [0, 36, 255]
-const characters = ["x", "ж", "🧻", "\u{1}"]
-const description_sizes = [0, 30, 31, 200, 500, 1000]
 
 data Sender { name: Text, key_size: Size }
 data Flag { sender: Sender, character: Text, size: Size, is_patch: Bool = false }
@@ -242,7 +181,7 @@ fn check_in_stock_after_restart(clerk: web.Client, refused: Roll) {
   stop(server)
 }
 
-fn try_flags() {
+fn main() {
   server = start(memory_limit)
   (planner, inspector, clerk) = (client("planner"), client("inspector"), client("clerk"))
   layout = layout_for("x".repeat(100))
@@ -265,97 +204,4 @@ fn try_flags() {
 
   refused = free_rolls.last() else panic("expected that a shipment was refused")
   check_in_stock_after_restart(clerk, refused)
-}
-
-// A shipment or a clearing, with the key that it's sent with.
-data Write { job: Text, rows: Text, id: Text, verb: Text, key: Text }
-
-fn shipment(id: Str) -> Write {
-  Write { job: "clerk", rows: "rolls", id, verb: "ship", key: "{uuid.v4(Random.bytes(16))}" }
-}
-
-// Flags a defect in the first roll of reel ACME, to be cleared later.
-fn clearing(description: Str) -> Write {
-  body = json.encode(NewDefect { across_mm: 0, description })
-  id = client("inspector").post_json<Defect>("/reels/ACME/defects", body).id
-  Write { job: "inspector", rows: "defects", id, verb: "clear", key: "{uuid.v4(Random.bytes(16))}" }
-}
-
-// It has no body and no Content-Type.
-fn Write.send(self) -> web.Response {
-  request = web.Request { method: "POST", headers: [("idempotency-key", @key)] }
-  :response(response) =
-    client(@job).send("/{@rows}/{@id}/{@verb}", request) else panic("the server didn't answer")
-  response
-}
-
-// The roll or the defect, as the register shows it now.
-fn Write.shown(self) -> List<u8> { client(@job).get("/{@rows}/{@id}").body }
-
-// Sends it twice, and returns the first reply.
-fn Write.save(self) -> List<u8> {
-  (before, first, repeat) = (@shown(), @send(), @send())
-  ensure(first.status == 200, "a key doesn't stop /{@verb}, but it got {first.status}")
-  ensure(first.body != before and first.body == @shown(), "the reply is all of what was saved")
-  ensure(
-    (repeat.status == 200 and repeat.body == first.body)
-      or (repeat.status == 409 and json.decode<Refusal>(repeat.body).error == "already_done"),
-    "a repeat gets the first reply or already_done",
-  )
-
-  first.body
-}
-
-// What a write saves depends on its reply, its key and who sends it.
-fn writes_of_every_size() -> List<Write> {
-  var writes = List<Write>()
-  for index, character in characters {
-    var rolls = cut_reel(client("planner"), "{index}".repeat(40), layout_for(character.repeat(100)))
-    for size in description_sizes {
-      for suffix in ["", "-with-the-longest-name"] {
-        for key_size in [36, 255] {
-          roll = rolls.pop() else panic("a reel has enough rolls")
-          for write in [shipment(roll.id), clearing(character.repeat(size))] {
-            writes.push(Write {
-              ..write,
-              job: write.job + suffix,
-              key: write.key.pad_end(key_size, 'k'),
-            })
-          }
-        }
-      }
-    }
-  }
-
-  writes
-}
-
-fn try_keys() {
-  var server = start(memory_limit, "keyed")
-  planner = client("planner")
-  _ = planner.post("/reels", :json(json.encode(Reel {
-    id: "ACME",
-    width_mm: 101 * 1200,
-    length_mm: 8_000_000,
-  })))
-
-  strips = List.filled(101, Strip { width_mm: 1200, customer: "Acme" })
-  layout = json.encode(Layout { sections: [Section { length_mm: 8_000_000, strips }] })
-  rolls = planner.post_json<Cut>("/reels/ACME/cut", layout).rolls
-  writes = rolls[1..].map(roll => shipment(roll.id))
-    + List.filled_by(20, _ => clearing("x".repeat(1000)))
-    + writes_of_every_size()
-
-  fill(planner, layout_for("x".repeat(100)), refusals_in_a_row: 50)
-  replies = writes.map(write => write.save())
-  stop(server)
-
-  server = start(memory_limit, "keyed")
-  ensure(writes.map(write => write.shown()) == replies, "they all outlast a restart")
-  stop(server)
-}
-
-fn main() {
-  try_keys()
-  try_flags()
 }
