@@ -1,5 +1,5 @@
 // The stored register, and the only functions that change it.
-part rules, balance, proofs/balance
+part state/reels, state/cuts, state/rolls, rules, balance, proofs/balance
 
 import error
 import json { Json }
@@ -10,81 +10,10 @@ import ./holds
 import ./paper { Area, Extent, Position, Span }
 import ./slitting { Layout, Piece }
 
-// The mill's own number for a reel. There's no lower case, so one reel can't be entered twice under
-// two spellings.
-pub type ReelId = Text
-  where 1 <= it.size <= 40 and it.bytes.all(byte => byte is 'A'..='Z' | '0'..='9' | '-'),
-    "must be 1 to 40 capital letters, digits or hyphens"
-
 // Who did something, and when.
 pub data Stamp is Json { by: Text, at: Moment }
 
 fn stamp(tx: Tx) -> Stamp { Stamp { by: tx.user_id, at: tx.now } }
-
-// The rolls that a cut made have rows of their own, so it keeps just the trim.
-pub data Cut { trim: List<Area>, recorded: Stamp }
-
-pub data Reel { width_mm: Extent, length_mm: Extent, registered: Stamp, cut: Cut? = none }
-
-pub fn Reel.area(self) -> Area { paper.whole_reel(@width_mm, @length_mm) }
-
-fn Reel.has_size_of(self, other: Reel) -> Bool {
-  @width_mm == other.width_mm and @length_mm == other.length_mm
-}
-
-// A size that a reel used to have. Its key is the reel's id and then the number of earlier
-// corrections. It has a row of its own because a full store refuses new rows, but lets an edit use
-// the room that's kept for shipments and flags.
-pub data Correction is Json { was_width_mm: Extent, was_length_mm: Extent, corrected: Stamp }
-
-const max_corrections = 10
-
-// What a cut divides: a reel, or else one of that reel's rolls.
-pub data Source { reel: Text, roll: Text? = none }
-
-// No two sources share a key, even if a roll's id were empty.
-fn Source.key(self) -> (Text, Bool, Text) { (@reel, @roll is not none, @roll else "") }
-
-// What has become of a roll. It leaves stock only once.
-pub type Fate = in_stock | cut(Cut) | shipped(Stamp)
-
-pub type Status = in_stock | cut | shipped
-
-pub fn Fate.status(self) -> Status {
-  match self {
-    :in_stock => :in_stock
-    :cut(_) => :cut
-    :shipped(_) => :shipped
-  }
-}
-
-pub data Roll { source: Source, area: Area, customer: Text?, fate: Fate = :in_stock }
-
-fn Roll.check_in_stock(self) {
-  match @fate {
-    :in_stock => {}
-    :cut(_) => fail already_cut()
-    :shipped(_) => fail error.conflict("It has already shipped.", code: "already_shipped")
-  }
-}
-
-fn already_cut() -> error.Error {
-  error.conflict("It has already been cut.", code: "already_cut")
-}
-
-pub data RollIndexes {
-  source: store.Index<(Text, Bool, Text)>,
-  reel: store.Index<Text>,
-  status: store.Index<Text>,
-}
-
-pub RollIndexes is store.Indexes<Text, Roll> {
-  fn add_keys(edit self, _id: Text, roll: Roll) {
-    @source.add(roll.source.key())
-    @reel.add(roll.source.reel)
-    @status.add(roll.fate.status().name)
-  }
-}
 
 // It begins at `position`, and runs toward the reel's back edge and end. Those that were saved
 // before defects had a size are 1 by 1.
@@ -153,94 +82,6 @@ pub fn State.reel(self, id: Str) -> Reel { error.found(@reels.get(id)) }
 pub fn State.roll(self, id: Str) -> Roll { error.found(@rolls.get(id)) }
 pub fn State.defect(self, id: Str) -> Defect { error.found(@defects.get(id)) }
 
-// In the order of the layout.
-pub fn State.rolls_cut_from(self, source: Source) -> List<(Text, Roll)> {
-  claim result == @rolls.entries().filter(((_, roll)) => roll.source == source)
-
-  rows = @rolls.all_with_key(it => it.source, source.key()).to_list()
-  proof same_members_sorted(
-    rows,
-    @rolls.entries().filter(((_, roll)) => roll.source == source),
-    (a, b) => a.0 < b.0,
-  )
-  rows
-}
-
-pub fn State.register_reel(edit self, tx: Tx, id: ReelId, width_mm: Extent, length_mm: Extent) {
-  claim succeeds == ((old @reels).row(id) is none)
-  claim if succeeds {
-    @reels.row(id) is some(reel)
-      and reel.width_mm == width_mm
-      and reel.length_mm == length_mm
-      and reel.cut is none
-  }
-
-  claim if succeeds and (old self).is_balanced() { @is_balanced() }
-
-  if @reels.has(id) {
-    fail error.conflict("A reel already has this id.", code: "reel_exists")
-  }
-
-  @reels.insert(id, Reel { width_mm, length_mm, registered: stamp(tx) })
-}
-
-pub fn State.correct_reel(edit self, tx: Tx, id: Str, width_mm: Extent, length_mm: Extent) {
-  // An uncut reel can take any other size that has room for its open defects, up to 10 times.
-  claim succeeds
-    == ((old @reels).row(id) is some(was)
-      and was.cut is none
-      and (was.width_mm != width_mm or was.length_mm != length_mm)
-      and (old @corrections).count_under(id) < 10
-      and (old self).has_open_defects_within(id, width_mm, length_mm))
-
-  claim if succeeds {
-    (was, key) = ((old self).reel(id), (Text(id), (old @corrections).count_under(id)))
-    @reels.row(id) == Reel { ..was, width_mm, length_mm }
-      and (old @corrections).row(key) is none
-      and @corrections.differs_only_at(old @corrections, key)
-      and @corrections.row(key) is some(saved)
-      and saved.was_width_mm == was.width_mm
-      and saved.was_length_mm == was.length_mm
-      and saved.corrected.by == tx.user_id
-      and saved.corrected.at == tx.now
-  }
-
-  // Nothing else changes.
-  claim @reels.differs_only_at(old @reels, id)
-  claim identical(self, State { ..old self, reels: @reels, corrections: @corrections })
-  claim if succeeds and (old self).is_balanced() { @is_balanced() }
-
-  reel = @reel(id)
-  if reel.cut is not none { fail already_cut() }
-  if reel.width_mm == width_mm and reel.length_mm == length_mm {
-    fail error.conflict("It already has that size.", code: "unchanged")
-  }
-
-  earlier = @corrections.count_under(id)
-  if earlier >= max_corrections {
-    fail error.conflict(
-      "This reel already has {max_corrections} corrections.",
-      code: "too_many_corrections",
-    )
-  }
-
-  (across, along) = @reach_of_open_defects(id)
-  if across > width_mm or along > length_mm {
-    fail error.conflict(
-      "The open defects on this reel need it to be at least {across} mm wide and {along} mm long.",
-      code: "defect_off_reel",
-    )
-  }
-
-  @corrections.insert((id, earlier), Correction {
-    was_width_mm: reel.width_mm,
-    was_length_mm: reel.length_mm,
-    corrected: stamp(tx),
-  })
-
-  @reels.put(id, Reel { ..reel, width_mm, length_mm })
-}
-
 spec fn Defect.lies_within(self, width_mm: Int, length_mm: Int) -> Bool {
   @position.across + @width_mm <= width_mm and @position.along + @length_mm <= length_mm
 }
@@ -287,140 +128,6 @@ fn State.reach_of_open_defects(self, reel_id: Text) -> (Int, Int) {
   }
 
   (across, along)
-}
-
-pub fn State.cut_reel(edit self, edit tx: Tx, id: Str, layout: Layout) {
-  // A reel is cut if it's whole and the layout adds up, and never otherwise.
-  claim succeeds
-    == ((old @reels).row(id) is some(was)
-      and was.cut is none
-      and slitting.adds_up(was.area(), layout.sections))
-
-  claim if succeeds {
-    @saved_cut(Source { reel: id }) is some((area, cut))
-      and area == (old self).reel(id).area()
-      and @has_gained(old self, Source { reel: id }, cut.trim, slitting.divide(area, layout))
-  }
-
-  // Nothing else changes, so a cut can't release a hold or use up another roll.
-  claim @reels.differs_only_at(old @reels, id) and identical(@defects, old @defects)
-  claim identical(@releases, old @releases)
-  claim every other: Text { @keeps_roll(old self, other) }
-  claim if succeeds and (old self).is_balanced() { @is_balanced() }
-
-  var reel = @reel(id)
-  if reel.cut is not none { fail already_cut() }
-
-  reel.cut = @add_pieces(edit tx, Source { reel: id }, reel.area(), layout)
-  @reels.put(id, reel)
-  proof cutting_adds_up(old self, self, Source { reel: id })
-}
-
-pub fn State.cut_roll(edit self, edit tx: Tx, id: Str, layout: Layout) {
-  // A roll is cut if it's in stock and the layout adds up, and never otherwise. It may be held.
-  claim succeeds
-    == ((old @rolls).row(id) is some(was)
-      and was.fate is :in_stock
-      and slitting.adds_up(was.area, layout.sections))
-
-  claim if succeeds {
-    was = (old self).roll(id)
-    source = Source { reel: was.source.reel, roll: id }
-    @saved_cut(source) is some((_, cut))
-      and @has_gained(old self, source, cut.trim, slitting.divide(was.area, layout))
-  }
-
-  // Nothing else changes.
-  claim identical(@reels, old @reels) and identical(@defects, old @defects)
-  claim identical(@releases, old @releases)
-  claim every other: Text { other == id or @keeps_roll(old self, other) }
-  claim if succeeds and (old self).is_balanced() { @is_balanced() }
-
-  var roll = @roll(id)
-  roll.check_in_stock()
-  source = Source { reel: roll.source.reel, roll: id }
-  roll.fate = :cut(@add_pieces(edit tx, source, roll.area, layout))
-  @rolls.put(id, roll)
-  prove every other: Source {
-    other == source or @saved_cut(other) == (old self).saved_cut(other)
-  }
-
-  proof cutting_adds_up(old self, self, source)
-  proof accounts_stay(old self, self)
-}
-
-// If there was such a roll `before`, it's still as it was.
-spec fn State.keeps_roll(self, before: State, id: Text) -> Bool {
-  before.rolls.row(id) is none or identical(@rolls.row(id), before.rolls.row(id))
-}
-
-// `trim` and the rolls that are new since `before` are just `pieces`, each with its area,
-// its kind and its customer.
-spec fn State.has_gained(
-  self,
-  before: State,
-  source: Source,
-  trim: [Area],
-  pieces: [Piece],
-) -> Bool {
-  trim == pieces.filter(piece => piece.strip.kind is :trim).map(piece => piece.area)
-    and (every piece in pieces {
-      if piece.strip.kind is :roll {
-        any id: Text {
-          before.rolls.row(id) is none
-            and @rolls.row(id) is some(roll)
-            and roll.is_made_of(piece, source)
-        }
-      }
-    })
-    and every id: Text {
-      if before.rolls.row(id) is none and @rolls.row(id) is some(roll) {
-        any piece in pieces { piece.strip.kind is :roll and roll.is_made_of(piece, source) }
-      }
-    }
-}
-
-spec fn Roll.is_made_of(self, piece: Piece, source: Source) -> Bool {
-  @source == source
-    and @area == piece.area
-    and @customer == piece.strip.customer
-    and @fate is :in_stock
-}
-
-// Adds the rolls of a layout, and returns the cut for the caller to save with its source.
-fn State.add_pieces(edit self, edit tx: Tx, source: Source, area: Area, layout: Layout) -> Cut {
-  claim succeeds == slitting.adds_up(area, layout.sections)
-  claim if succeeds {
-    @has_gained(old self, source, result.trim, slitting.divide(area, layout))
-  }
-
-  claim every id: Text { @keeps_roll(old self, id) }
-  claim if succeeds { @has_divided(old self, source, area, result.trim) }
-  claim if succeeds { @has_used(old self, source.reel, area, result.trim) }
-
-  pieces = slitting.divide(area, layout) catch mismatch { fail mismatch.error() }
-  var trim = List<Area>()
-  for index, piece in pieces {
-    invariant @has_gained(old self, source, trim, pieces[..index])
-    invariant every id: Text { @keeps_roll(old self, id) }
-    invariant @has_placed(old self, source, pieces[..index], trim)
-
-    match piece.strip.kind {
-      :roll =>
-        @add_roll(tx.new_id(), Roll { source, area: piece.area, customer: piece.strip.customer })
-      :trim => trim.push(piece.area)
-    }
-  }
-
-  Cut { trim, recorded: stamp(tx) }
-}
-
-fn State.add_roll(edit self, id: Text, roll: Roll) {
-  claim (old @rolls).row(id) is none and identical(@rolls.row(id), some(roll))
-  claim @rolls.differs_only_at(old @rolls, id)
-  claim @has_added(old self, roll)
-
-  @rolls.insert(id, roll)
 }
 
 // `State.rules` has every change prove that it keeps this true, so a new defect has no releases.
@@ -584,31 +291,4 @@ pub fn State.release_roll(edit self, edit tx: Tx, defect_id: Str, roll_id: Str, 
 
   proof holds.descent_stays(old self, self)
   proof only_cut_rolls_have_descendants(old self, roll_id)
-}
-
-pub fn State.ship_roll(edit self, tx: Tx, id: Str) {
-  // A roll ships if it's in stock and nothing holds it, and never otherwise.
-  claim succeeds
-    == ((old @rolls).row(id) is some(was)
-      and was.fate is :in_stock
-      and every defect_id: Text { not holds.is_held_by(old self, id, was, defect_id) })
-
-  claim if succeeds { @rolls.row(id)?.fate is some(:shipped(_)) }
-  claim if succeeds {
-    every defect_id: Text { not holds.is_held_by(self, id, @roll(id), defect_id) }
-  }
-
-  claim @rolls.differs_only_at(old @rolls, id)
-  claim if succeeds and (old self).is_balanced() { @is_balanced() }
-
-  var roll = @roll(id)
-  roll.check_in_stock()
-  if holds.is_held(self, id, roll) {
-    fail error.conflict("An open defect holds it.", code: "held")
-  }
-
-  roll.fate = :shipped(stamp(tx))
-  @rolls.put(id, roll)
-  proof accounts_stay(old self, self)
-  proof holds.holds_stay(old self, self)
 }
