@@ -1,5 +1,5 @@
-// Starts the slitting register. NOTES.md lists the rules that must always hold, state.stet has the
-// data, rules.stet checks each change to it, and access.stet says who may do what.
+// Starts the slitting register. NOTES.md lists the rules that must always hold, state.stet and
+// state/ have the data, rules.stet checks each change to it, and access.stet says who may do what.
 
 import cores
 import settings
