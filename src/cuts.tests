@@ -1,7 +1,7 @@
 import server/scenarios { kill, start }
 import ./mill {
-  add_reel, bad_field, clerk, cut, cut_from, flag, layout_json, planner, refusal, roll, roll_ids,
-  section, ship, trim, with_server,
+  add_reel, bad_field, bounds_at, clerk, cut, cut_from, flag, held_rolls, layout_json, listed_ids,
+  planner, refusal, roll, roll_ids, section, ship, trim, with_server,
 }
 import ./slitting { Strip }
 
@@ -122,17 +122,9 @@ test "a roll is cut again, and its pieces are placed on the parent reel" {
   })
 }
 
-// Each piece's bounds across the reel and then along it, as in "0-40 400-1000".
+// Where each of a cut's rolls lies, or each piece of its trim.
 fn bounds(reply: scenarios.Reply, list: Str = "rolls") -> List<Text> {
-  List.filled_by(reply.int_at("{list}.size"), index => {
-    at = "{list}.{index}"
-    across = "{reply.int_at("{at}.across_mm.from")}-{reply.int_at("{at}.across_mm.to")}"
-    "{across} {reply.int_at("{at}.along_mm.from")}-{reply.int_at("{at}.along_mm.to")}"
-  })
-}
-
-fn held_rolls(defect: scenarios.Reply) -> List<Text> {
-  roll_ids(clerk().get("/rolls?held_by={defect.text_at("id")}"), "items")
+  List.filled_by(reply.int_at("{list}.size"), index => bounds_at(reply, "{list}.{index}"))
 }
 
 test "a cut in the rewinder's order holds the roll that has the hole" {
@@ -142,7 +134,7 @@ test "a cut in the rewinder's order holds the roll that has the hole" {
     first = cut_from("/reels/A", none, none, slit)
     expect bounds(first) == ["100-1300 2000-12000", "1300-2500 2000-12000"]
     (p, q) = (roll_ids(first)[0], roll_ids(first)[1])
-    expect held_rolls(flag("A", 200, 11_000)) == [p]
+    expect held_rolls(flag("A", 200, 11_000).text_at("id")) == [p]
 
     rewound = [section(2000, [roll(1200)]), section(8000, [roll(1200)])]
     expect cut_from("/rolls/{p}", none, none, rewound).status() == 400
@@ -160,14 +152,14 @@ test "a cut in the rewinder's order holds the roll that has the hole" {
     third = cut_from("/rolls/{q}", "start", "back", turned)
     expect bounds(third, "trim") == ["2450-2500 2000-12000"]
     expect bounds(third) == ["2050-2450 2000-12000", "1300-2050 2000-12000"]
-    expect held_rolls(flag("A", 2050, 5000)) == [q, roll_ids(third)[0]]
+    expect held_rolls(flag("A", 2050, 5000).text_at("id")) == [q, roll_ids(third)[0]]
   })
 }
 
 test "a cut that's listed from the end and the back keeps its order, even after a restart" {
   with_server(() => {
     _ = add_reel("B", 1000, 1000)
-    defect = flag("B", 900, 700)
+    defect = flag("B", 900, 700).text_at("id")
     layout = [section(300, [roll(100), roll(900)]), section(700, [roll(1000)])]
     made = cut_from("/reels/B", "end", "back", layout)
     expect made.status() == 201
@@ -213,7 +205,7 @@ test "a roll's cut needs both directions, and a reel's may leave either out" {
       }
     }
 
-    expect roll_ids(clerk().get("/rolls?status=in_stock"), "items") == [id]
+    expect listed_ids(clerk().get("/rolls?status=in_stock")) == [id]
 
     layout = [section(400, [roll(30), trim(70)]), section(600, [trim(100)])]
     expect bounds(cut_from("/reels/R-2", "end", none, layout)) == ["0-30 600-1000"]

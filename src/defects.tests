@@ -1,7 +1,7 @@
 import server/scenarios { set_disk_fault }
 import ./mill {
-  add_reel, bad_field, clear, clerk, flag, flag_patch, four_rolls, inspector, overlaps, planner,
-  refusal, roll_ids, signed_in, with_server,
+  add_reel, bad_field, clear, clerk, flag, flag_patch, four_rolls, inspector, listed_ids, overlaps,
+  planner, refusal, signed_in, with_server,
 }
 
 with scenarios
@@ -97,7 +97,7 @@ test "pages of a roll's defects miss none when one is cleared between them" {
     defects = List.filled_by(4, _ => flag("R-1", 10, 0).text_at("id"))
     first = clerk().get(path)
     _ = clear(defects[1])
-    expect roll_ids(clerk().get("{path}&from={first.text_at("next")}"), "items") == defects[2..]
+    expect listed_ids(clerk().get("{path}&from={first.text_at("next")}")) == defects[2..]
   })
 }
 

@@ -1,8 +1,8 @@
 import json
 import server/scenarios
 import ./mill {
-  add_reel, clear, clerk, cut, flag, flag_patch, four_rolls, roll, roll_ids, section, ship, trim,
-  with_server,
+  add_reel, clear, clerk, cut, flag, flag_patch, four_rolls, listed_ids, roll, roll_ids, section,
+  ship, trim, with_server,
 }
 
 with scenarios
@@ -102,7 +102,7 @@ test "a roll names its 20 oldest defects, but all of them count" {
     id = four_rolls("R-1")[0]
     _ = flag("R-1", 50, 0)  // This one is the oldest, but it's in the next roll.
     defects = List.filled_by(count, _ => flag("R-1", 20, 100).text_at("id"))
-    expect roll_ids(clerk().get("/rolls?held_by={defects[count - 1]}"), "items") == [id]
+    expect listed_ids(clerk().get("/rolls?held_by={defects[count - 1]}")) == [id]
 
     for cleared, defect in defects {
       shown = clerk().get("/rolls/{id}")

@@ -2,8 +2,9 @@
 import json
 import server/scenarios { Reply, anonymous }
 import ./mill {
-  add_reel, clear, clerk, cut, every_write, four_rolls, signed_in, flag, flag_patch, inspector,
-  layout_json, planner, refusal, release, release_json, roll, roll_ids, section, ship, with_server,
+  add_reel, clear, clerk, cut, every_write, flag, flag_patch, four_rolls, inspector, layout_json,
+  listed_ids, planner, refusal, release, release_json, roll, roll_ids, section, ship, signed_in,
+  with_server,
 }
 
 with scenarios
@@ -58,9 +59,9 @@ test "a direction in a cut's URL is refused, and so is a size in a flag's" {
 // All that the register shows.
 fn register() -> List<Text> {
   var paths: List<Text> = ["/reels", "/rolls"]
-  for reel in roll_ids(clerk().get("/reels"), "items") {
+  for reel in listed_ids(clerk().get("/reels")) {
     paths.push("/reels/{reel}/defects")
-    for defect in roll_ids(clerk().get("/reels/{reel}/defects"), "items") {
+    for defect in listed_ids(clerk().get("/reels/{reel}/defects")) {
       paths.push("/defects/{defect}/releases")
     }
   }

@@ -98,8 +98,23 @@ pub fn cut_from(
   planner().post("{source}/cut", layout_json(sections, sections_from, strips_from))
 }
 
-pub fn roll_ids(reply: Reply, list: Str = "rolls") -> List<Text> {
+fn ids_at(reply: Reply, list: Str) -> List<Text> {
   List.filled_by(reply.int_at("{list}.size"), index => reply.text_at("{list}.{index}.id"))
+}
+
+// The rolls that a cut made.
+pub fn roll_ids(cut_reply: Reply) -> List<Text> { ids_at(cut_reply, "rolls") }
+
+// The reels, rolls or defects on one page of a list.
+pub fn listed_ids(page: Reply) -> List<Text> { ids_at(page, "items") }
+
+// Where a roll, a piece of trim or an overlap lies, across and then along, as in "0-40 400-1000".
+pub fn bounds_at(reply: Reply, path: Str) -> Text {
+  spans = ["across_mm", "along_mm"].map(way => {
+    "{reply.int_at("{path}.{way}.from")}-{reply.int_at("{path}.{way}.to")}"
+  })
+
+  spans.join(" ")
 }
 
 pub fn flag(reel: Str, across: Int, along: Int) -> Reply {
@@ -113,20 +128,13 @@ pub fn flag_patch(reel: Str, across: Int, along: Int, width: Int, length: Int) -
     .post("/reels/{reel}/defects", begins.put("width_mm", width).put("length_mm", length).finish())
 }
 
-pub fn held_rolls(defect: Str) -> List<Text> {
-  roll_ids(clerk().get("/rolls?held_by={defect}"), "items")
-}
+pub fn held_rolls(defect: Str) -> List<Text> { listed_ids(clerk().get("/rolls?held_by={defect}")) }
 
 // Each defect that holds a roll, and its overlap, as in "ID 10-50 0-400".
 pub fn overlaps(roll_id: Str) -> List<Text> {
   listed = clerk().get("/rolls/{roll_id}/defects")
   List.filled_by(listed.int_at("items.size"), index => {
-    spans = ["across_mm", "along_mm"].map(way => {
-      at = "items.{index}.overlap.{way}"
-      "{listed.int_at("{at}.from")}-{listed.int_at("{at}.to")}"
-    })
-
-    "{listed.text_at("items.{index}.id")} {spans.join(" ")}"
+    "{listed.text_at("items.{index}.id")} {bounds_at(listed, "items.{index}.overlap")}"
   })
 }
 

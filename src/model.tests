@@ -3,7 +3,8 @@
 import json
 import server/scenarios { kill, start }
 import ./mill {
-  add_reel, clear, clerk, cut_from, flag, refusal, release, roll_ids, section, ship, with_server,
+  add_reel, clear, clerk, cut_from, listed_ids, refusal, release, roll_ids, section, ship,
+  with_server,
 }
 import ./slitting
 
@@ -181,15 +182,27 @@ fn Model.cut(edit self, index: Int, knives: Knives) {
   }
 }
 
-// It's on the reel if the reel has each of its squares.
+// The server has answered a flag of these squares. It's on the reel if the reel has each of them.
+fn Model.add_flaw(edit self, index: ReelIndex, squares: List<Text>, reply: scenarios.Reply) {
+  if squares.all(name => @sheets[index].rows.any(row => row.has(name))) {
+    expect reply.status() == 201
+    @flaws.push(Flaw { id: reply.text_at("id"), reel: reels[index], squares })
+  } else {
+    expect refusal(reply) == "422 off_reel"
+  }
+}
+
+// This sends no size, so the server has to take it for one square.
+fn Model.flag(edit self, index: ReelIndex, across: Int, along: Int) {
+  reel = reels[index]
+  @add_flaw(index, [square(reel, across, along)], mill.flag(reel, across, along))
+}
+
 fn Model.flag_patch(edit self, index: ReelIndex, across: Int, along: Int, width: Int, length: Int) {
   reel = reels[index]
   squares =
     List.filled_by(width * length, at => square(reel, across + at % width, along + at / width))
-  is_on_reel = squares.all(name => @sheets[index].rows.any(row => row.has(name)))
-  reply = mill.flag_patch(reel, across, along, width, length)
-  expect reply.status() == if is_on_reel { 201 } else { 422 }
-  if is_on_reel { @flaws.push(Flaw { id: reply.text_at("id"), reel, squares }) }
+  @add_flaw(index, squares, mill.flag_patch(reel, across, along, width, length))
 }
 
 fn Model.release(edit self, flaw_pick: u8, roll_pick: u8) {
@@ -216,14 +229,7 @@ fn Model.take_step(edit self, step: Step) {
   match step {
     :correct(reel, width, length) => @correct(reel, width, length)
     :cut(pick, knives) => @cut(Int(pick) % @sheets.size, knives)
-    :flag(reel, across, along) => {
-      (reply, name) = (flag(reels[reel], across, along), square(reels[reel], across, along))
-      if @sheets[reel].rows.any(row => row.has(name)) {
-        @flaws.push(Flaw { id: reply.text_at("id"), reel: reels[reel], squares: [name] })
-      } else {
-        expect refusal(reply) == "422 off_reel"
-      }
-    }
+    :flag(reel, across, along) => @flag(reel, across, along)
     :flag_patch(reel, across, along, width, length) =>
       @flag_patch(reel, across, along, width, length)
     :clear(pick) => if not @flaws.is_empty() {
@@ -271,7 +277,7 @@ fn Model.expect_same_rolls(self) {
   })
 
   expect json.decode<Listing>(clerk().get("/rolls?limit=200").body).items == expected
-  expect roll_ids(clerk().get("/rolls?limit=200&can_ship=true"), "items")
+  expect listed_ids(clerk().get("/rolls?limit=200&can_ship=true"))
     == expected.filter(roll => roll.can_ship).map(roll => roll.id)
 }
 
@@ -281,7 +287,7 @@ fn expect_pages(path: Str, limit: Int, ids: [Text]) {
   loop {
     page = clerk().get("{path}limit={limit}&from={from}")
     wanted = ids[seen..].first_items(limit)
-    expect roll_ids(page, "items") == wanted
+    expect listed_ids(page) == wanted
     seen += wanted.size
     expect (page.json_at("next") == "null") == (seen == ids.size)
     if seen == ids.size { return }

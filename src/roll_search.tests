@@ -1,9 +1,9 @@
 import server/scenarios
-import ./mill { clerk, cut, flag, four_rolls, roll_ids, section, ship, trim, with_server }
+import ./mill { clerk, cut, flag, four_rolls, listed_ids, section, ship, trim, with_server }
 
 with scenarios
 
-fn found(query: Str) -> List<Text> { roll_ids(clerk().get("/rolls?{query}"), "items") }
+fn found(query: Str) -> List<Text> { listed_ids(clerk().get("/rolls?{query}")) }
 
 test "rolls are found by reel, status and hold" {
   with_server(() => {
@@ -32,7 +32,7 @@ test "pages of free rolls skip the held ones" {
     ids = four_rolls("A")
     _ = flag("A", 50, 0)
     first = clerk().get("/rolls?can_ship=true&limit=2")
-    expect roll_ids(first, "items") == [ids[0], ids[2]]
+    expect listed_ids(first) == [ids[0], ids[2]]
     expect found("can_ship=true&limit=2&from={first.text_at("next")}") == [ids[3]]
   })
 }
@@ -42,7 +42,7 @@ test "a clerk who ships each page of free rolls misses none, and skips one that'
   with_server(() => {
     ids = four_rolls("A")
     first = clerk().get("/rolls?{query}&limit=2")
-    for id in roll_ids(first, "items") { expect ship(id).status() == 200 }
+    for id in listed_ids(first) { expect ship(id).status() == 200 }
     _ = flag("A", 10, 400)
     expect found("{query}&limit=2&from={first.text_at("next")}") == [ids[3]]
   })

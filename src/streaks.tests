@@ -8,11 +8,14 @@ import ./mill {
 
 with scenarios
 
-// Streak D and band E, and the nine rolls of their reel.
-data Reel { d: Text, e: Text, rolls: List<Text> }
+// The rolls of one section, from the reel's front edge to its back.
+data Lanes { front: Text, center: Text, back: Text }
 
-// R1 to R9.
-fn Reel.r(self, number: Int) -> Text { @rolls[number - 1] }
+fn lanes(ids: [Text]) -> Lanes { Lanes { front: ids[0], center: ids[1], back: ids[2] } }
+
+// A reel that's slit three by three. The streak runs along the cut between the front and the
+// center, through the first two sections, and the band crosses all of the second.
+data Reel { streak: Text, band: Text, first: Lanes, second: Lanes, third: Lanes }
 
 fn expect_held_by(id: Str, defects: List<Text>) {
   shown = clerk().get("/rolls/{id}")
@@ -24,92 +27,101 @@ fn flag_streak() -> Text { flag_patch("S", 990, 5000, 20, 15_000).text_at("id") 
 
 fn flag_and_slit() -> Reel {
   _ = add_reel("S", 3000, 30_000)
-  d = flag_streak()
+  streak = flag_streak()
   rolls = roll_ids(cut("/reels/S", List.filled(3, section(10_000, List.filled(3, roll(1000))))))
-  expect held_rolls(d) == [rolls[0], rolls[1], rolls[3], rolls[4]]
-  expect ship(rolls[6]).status() == 200
+  (first, second, third) = (lanes(rolls[..3]), lanes(rolls[3..6]), lanes(rolls[6..]))
+  expect held_rolls(streak) == [first.front, first.center, second.front, second.center]
+  expect ship(third.front).status() == 200
 
   expect refusal(flag_patch("S", 0, 15_000, 3001, 100)) == "422 off_reel"
   expect bad_field(flag_patch("S", 0, 15_000, 0, 100)) == "width_mm"
   band = flag_patch("S", 0, 15_000, 3000, 100)
   expect band.status() == 201
 
-  s = Reel { d, e: band.text_at("id"), rolls }
-  expect held_rolls(s.e) == [s.r(4), s.r(5), s.r(6)]
-  expect_held_by(s.r(5), [s.d, s.e])
-  expect_held_by(s.r(9), [])
-  s
+  reel = Reel { streak, band: band.text_at("id"), first, second, third }
+  expect held_rolls(reel.band) == [reel.second.front, reel.second.center, reel.second.back]
+  expect_held_by(reel.second.center, [reel.streak, reel.band])
+  expect_held_by(reel.third.back, [])
+  reel
 }
 
-fn cut_around_streak(s: Reel) {
-  expect overlaps(s.r(5)) == ["{s.d} 1000-1010 10000-20000", "{s.e} 1000-2000 15000-15100"]
-  expect overlaps(s.r(9)).is_empty()
+fn cut_around_streak(reel: Reel) {
+  expect overlaps(reel.second.center)
+    == ["{reel.streak} 1000-1010 10000-20000", "{reel.band} 1000-2000 15000-15100"]
+  expect overlaps(reel.third.back).is_empty()
 
   layout = [section(5000, [roll(990), trim(10)]), section(5000, [roll(1000)])]
-  saved = roll_ids(cut_from("/rolls/{s.r(1)}", "end", "front", layout))
+  saved = roll_ids(cut_from("/rolls/{reel.first.front}", "end", "front", layout))
   expect saved.size == 2
   for id in saved { expect_held_by(id, []) }
-  expect_held_by(s.r(1), [s.d])
+  expect_held_by(reel.first.front, [reel.streak])
 }
 
-fn release_from_streak(s: Reel) {
-  path = "/defects/{s.d}/releases"
-  expect planner().post(path, release_json(s.r(5))).status() == 403
-  expect bad_field(inspector().post(path, json.object().put("roll", s.r(5)).finish())) == "reason"
-  expect release(s.d, s.r(5), "faint, within grade").status() == 201
+fn release_from_streak(reel: Reel) {
+  path = "/defects/{reel.streak}/releases"
+  expect planner().post(path, release_json(reel.second.center)).status() == 403
+  expect bad_field(inspector().post(path, json.object().put("roll", reel.second.center).finish()))
+    == "reason"
+  expect release(reel.streak, reel.second.center, "faint, within grade").status() == 201
 
-  expect_held_by(s.r(5), [s.e])
-  expect refusal(ship(s.r(5))) == "409 held"
-  for id in [s.r(5), s.r(9)] { expect refusal(release(s.d, id)) == "409 not_held" }
-  expect refusal(release(s.d, s.r(1))) == "409 already_cut"
-  expect refusal(ship(s.r(2))) == "409 held"
+  expect_held_by(reel.second.center, [reel.band])
+  expect refusal(ship(reel.second.center)) == "409 held"
+  for id in [reel.second.center, reel.third.back] {
+    expect refusal(release(reel.streak, id)) == "409 not_held"
+  }
+
+  expect refusal(release(reel.streak, reel.first.front)) == "409 already_cut"
+  expect refusal(ship(reel.first.center)) == "409 held"
 }
 
-fn cut_released_roll_and_flag_again(s: Reel) {
+fn cut_released_roll_and_flag_again(reel: Reel) {
   layout = [5000, 100, 4900].map(length => section(length, [roll(1000)]))
-  pieces = roll_ids(cut("/rolls/{s.r(5)}", layout))
+  pieces = roll_ids(cut("/rolls/{reel.second.center}", layout))
   expect_held_by(pieces[0], [])
-  expect_held_by(pieces[1], [s.e])
+  expect_held_by(pieces[1], [reel.band])
   expect_held_by(pieces[2], [])
   expect ship(pieces[0]).status() == 200
 
-  f = flag_streak()
-  expect_held_by(pieces[0], [f])
-  expect_held_by(pieces[1], [s.e, f])
-  expect_held_by(pieces[2], [f])
-  released = release(f, pieces[0])
+  new_streak = flag_streak()
+  expect_held_by(pieces[0], [new_streak])
+  expect_held_by(pieces[1], [reel.band, new_streak])
+  expect_held_by(pieces[2], [new_streak])
+  released = release(new_streak, pieces[0])
   expect released.status() == 201
   expect clerk().get("/rolls/{pieces[0]}").text_at("status") == "shipped"
   expect_held_by(pieces[0], [])
 
-  _ = clear(f)
-  expect refusal(release(f, pieces[2])) == "409 already_cleared"
-  expect clerk().get("/defects/{f}/releases").json_at("items") == "[{released.body}]"
+  _ = clear(new_streak)
+  expect refusal(release(new_streak, pieces[2])) == "409 already_cleared"
+  expect clerk().get("/defects/{new_streak}/releases").json_at("items") == "[{released.body}]"
 }
 
-fn release_rewound_roll_and_restart(s: Reel) {
-  r10 = roll_ids(cut("/rolls/{s.r(4)}", [section(10_000, [roll(1000)])]))[0]
-  for defect in [s.d, s.e] { expect release(defect, r10, "rewound").status() == 201 }
-  expect ship(r10).status() == 200
-  expect_held_by(s.r(4), [s.d, s.e])
+fn release_rewound_roll_and_restart(reel: Reel) {
+  rewound = roll_ids(cut("/rolls/{reel.second.front}", [section(10_000, [roll(1000)])]))[0]
+  for defect in [reel.streak, reel.band] {
+    expect release(defect, rewound, "rewound").status() == 201
+  }
+
+  expect ship(rewound).status() == 200
+  expect_held_by(reel.second.front, [reel.streak, reel.band])
 
   kill()
   start([])
-  listed = clerk().get("/defects/{s.d}/releases")
+  listed = clerk().get("/defects/{reel.streak}/releases")
   expect List.filled_by(listed.int_at("items.size"), at => {
     ["roll", "reason", "released.by"].map(field => listed.text_at("items.{at}.{field}")).join(": ")
-  }) == ["{s.r(5)}: faint, within grade: ida", "{r10}: rewound: ida"]
+  }) == ["{reel.second.center}: faint, within grade: ida", "{rewound}: rewound: ida"]
 
-  expect clerk().get("/defects/{s.d}").json_at("cleared") == "null"
-  expect held_rolls(s.d) == [s.r(1), s.r(2), s.r(4)]
+  expect clerk().get("/defects/{reel.streak}").json_at("cleared") == "null"
+  expect held_rolls(reel.streak) == [reel.first.front, reel.first.center, reel.second.front]
 }
 
 test "a streak and a band hold their rolls until each is released or cut around them" {
   with_server(() => {
-    s = flag_and_slit()
-    cut_around_streak(s)
-    release_from_streak(s)
-    cut_released_roll_and_flag_again(s)
-    release_rewound_roll_and_restart(s)
+    reel = flag_and_slit()
+    cut_around_streak(reel)
+    release_from_streak(reel)
+    cut_released_roll_and_flag_again(reel)
+    release_rewound_roll_and_restart(reel)
   })
 }

@@ -1,18 +1,18 @@
 // Opens registers that older builds saved.
 import json
 import server/scenarios { kill, start }
-import ./mill { clerk, correct, flag, refusal, roll_ids, ship, sizes, with_data }
+import ./mill { clerk, correct, flag, listed_ids, refusal, ship, sizes, with_data }
 
 with scenarios
 
 // This is from before defects had a size. Its reel, OLD, was slit into two rolls, and the first was
 // cut at 400 along. It has two open defects, and a cleared one in the last roll.
-const old_files = embed "../test/old_register/"
+const sizeless_files = embed "../test/register_before_defect_sizes/"
 
 test "a defect that was saved as a point is 1 by 1, and holds the rolls that it held" {
-  with_data(old_files, () => {
+  with_data(sizeless_files, () => {
     listed = clerk().get("/reels/OLD/defects")
-    defects = roll_ids(listed, "items")
+    defects = listed_ids(listed)
     expect defects.size == 3
     for index in 0..3 {
       expect listed.int_at("items.{index}.width_mm") == 1
@@ -20,7 +20,7 @@ test "a defect that was saved as a point is 1 by 1, and holds the rolls that it 
       expect clerk().get("/defects/{defects[index]}/releases").json_at("items") == "[]"
     }
 
-    rolls = roll_ids(clerk().get("/rolls"), "items")
+    rolls = listed_ids(clerk().get("/rolls"))
     held_by: List<List<Text>> = [[defects[0]], [defects[1]], [defects[0]], []]
     expect rolls.map(id => clerk().get("/rolls/{id}").json_at("held_by"))
       == held_by.map(ids => json.encode(ids))
