@@ -17,23 +17,24 @@ pub fn sign_in(request: http.SignInRequest, staff_file: Path) -> auth.SignIn<Tex
   auth.by_token(request.bearer(), staff.tokens(staff_file).value)
 }
 
-data Write { request: http.Request }
+// `admit` can't take the request itself, but only a record whose fields are a handler's inputs.
+data AdmitInputs { request: http.Request }
 
-// Every write is one job's and comes through here, so this is also where its URL is checked.
-fn permit(caller: SignedIn<Text>, write: Write, job: Job) {
+// Every write is one job's and comes through here, so none can forget to check its URL.
+fn check_role_and_url(caller: SignedIn<Text>, request: http.Request, job: Job) {
   if caller.role != job.role {
     fail error.forbidden("This is the {job}'s job.", code: "wrong_role")
   }
 
-  inputs.check_parameters(write.request, known: [])
+  inputs.check_no_parameters(request)
 }
 
 pub check Planner { pub caller: SignedIn<Text> }
 
 pub Planner is verbs.Caller<Text> {
   checks = ["planner"]
-  fn admit(take by: SignedIn<Text>, write: Write, edit _tx: NoDatabase) -> Planner {
-    permit(by, write, :planner)
+  fn admit(take by: SignedIn<Text>, given: AdmitInputs, edit _tx: NoDatabase) -> Planner {
+    check_role_and_url(by, given.request, :planner)
     Planner { caller: by }
   }
 }
@@ -42,8 +43,8 @@ pub check Inspector { pub caller: SignedIn<Text> }
 
 pub Inspector is verbs.Caller<Text> {
   checks = ["inspector"]
-  fn admit(take by: SignedIn<Text>, write: Write, edit _tx: NoDatabase) -> Inspector {
-    permit(by, write, :inspector)
+  fn admit(take by: SignedIn<Text>, given: AdmitInputs, edit _tx: NoDatabase) -> Inspector {
+    check_role_and_url(by, given.request, :inspector)
     Inspector { caller: by }
   }
 }
@@ -52,8 +53,8 @@ pub check Clerk { pub caller: SignedIn<Text> }
 
 pub Clerk is verbs.Caller<Text> {
   checks = ["clerk"]
-  fn admit(take by: SignedIn<Text>, write: Write, edit _tx: NoDatabase) -> Clerk {
-    permit(by, write, :clerk)
+  fn admit(take by: SignedIn<Text>, given: AdmitInputs, edit _tx: NoDatabase) -> Clerk {
+    check_role_and_url(by, given.request, :clerk)
     Clerk { caller: by }
   }
 }

@@ -110,7 +110,7 @@ fn clear_defect(
 }
 
 fn list(_: SignedIn<Text>, request: Request, id: Str, query: PageQuery) -> Page<DefectView> {
-  paging.check_names<PageQuery>(request)
+  inputs.check_parameters<PageQuery>(request)
   database.read(request, state => {
     _ = state.reel(id)  // An unknown reel gets 404, and doesn't look free of defects.
     rows = state.defects.all_with_key(it => it.reel, id)
@@ -121,7 +121,7 @@ fn list(_: SignedIn<Text>, request: Request, id: Str, query: PageQuery) -> Page<
 
 // Lists the defects that hold a roll.
 fn list_holding(_: SignedIn<Text>, request: Request, id: Str, query: PageQuery) -> Page<HoldView> {
-  paging.check_names<PageQuery>(request)
+  inputs.check_parameters<PageQuery>(request)
   database.read(request, state => {
     roll = state.roll(id)
     var finder = Holds(state)

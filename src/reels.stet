@@ -3,6 +3,7 @@ import json { Json }
 import server/http { Created, Reply, Request, Response, SignedIn }
 import server/verbs { Verbs }
 import ./access { Planner }
+import ./inputs
 import ./paging { Page, PageQuery }
 import ./paper { Extent }
 import ./state { database, Correction, Reel, ReelId, Stamp, State }
@@ -61,7 +62,7 @@ fn correct(planner: Planner, request: Request, id: Str, new: NewSize) -> Respons
 }
 
 fn list(_: SignedIn<Text>, request: Request, query: PageQuery) -> Page<ReelView> {
-  paging.check_names<PageQuery>(request)
+  inputs.check_parameters<PageQuery>(request)
   database.read(request, state => {
     page =
       state.reels.all().page(query.from, query.limit, (id, reel) => some(view(state, id, reel)))

@@ -3,6 +3,7 @@ import json { Json }
 import server/http { Created, Reply, Request, Response, SignedIn }
 import server/verbs { Verbs }
 import ./access { Inspector }
+import ./inputs
 import ./paging { Page, PageQuery }
 import ./state { database, Release, Stamp, State }
 
@@ -33,7 +34,7 @@ fn release_roll(inspector: Inspector, request: Request, id: Str, new: NewRelease
 }
 
 fn list(_: SignedIn<Text>, request: Request, id: Str, query: PageQuery) -> Page<ReleaseView> {
-  paging.check_names<PageQuery>(request)
+  inputs.check_parameters<PageQuery>(request)
   database.read(request, state => {
     _ = state.defect(id)  // An unknown defect gets 404.
     rows = state.releases.all_by(it => it.defect).under(id)

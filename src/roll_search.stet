@@ -2,6 +2,7 @@
 import server/http { Request, SignedIn }
 import server/verbs { Verbs }
 import ./holds { Holds }
+import ./inputs
 import ./paging { Page, PageSize }
 import ./rolls { RollView }
 import ./state { database, Roll, State, Status }
@@ -81,7 +82,7 @@ fn Search.view_if_accepted(self, edit finder: Holds, id: Str, roll: Roll) -> Rol
 // Walks the narrowest index that it can, so that finding free rolls doesn't read years of
 // shipments.
 fn list(_: SignedIn<Text>, request: Request, search: Search) -> Page<RollView> {
-  paging.check_names<Search>(request)
+  inputs.check_parameters<Search>(request)
   database.read(request, state => {
     var finder = Holds(state)
     page = if search.only_reel(state) is some(reel) {
