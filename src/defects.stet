@@ -114,8 +114,7 @@ fn list(_: SignedIn<Text>, request: Request, id: Str, query: PageQuery) -> Page<
   database.read(request, state => {
     _ = state.reel(id)  // An unknown reel gets 404, and doesn't look free of defects.
     rows = state.defects.all_with_key(it => it.reel, id)
-    page = rows.page(query.from, query.limit, (defect_id, defect) => some(view(defect_id, defect)))
-    Page { items: page.items, next: page.next }
+    Page(rows.page(query.from, query.limit, (defect_id, defect) => some(view(defect_id, defect))))
   })
 }
 
@@ -127,11 +126,9 @@ fn list_holding(_: SignedIn<Text>, request: Request, id: Str, query: PageQuery) 
     var finder = Holds(state)
     holding = Set.of(finder.on(id, roll, limit: state.defects.size()).oldest)
     rows = state.defects.all_with_key(it => it.open, roll.source.reel)
-    page = rows.page(query.from, query.limit, (defect_id, defect) => {
+    Page(rows.page(query.from, query.limit, (defect_id, defect) => {
       if holding.has(defect_id) { view_hold(defect_id, defect, roll) } else { none }
-    })
-
-    Page { items: page.items, next: page.next }
+    }))
   })
 }
 

@@ -64,9 +64,8 @@ fn correct(planner: Planner, request: Request, id: Str, new: NewSize) -> Respons
 fn list(_: SignedIn<Text>, request: Request, query: PageQuery) -> Page<ReelView> {
   inputs.check_parameters<PageQuery>(request)
   database.read(request, state => {
-    page =
-      state.reels.all().page(query.from, query.limit, (id, reel) => some(view(state, id, reel)))
-    Page { items: page.items, next: page.next }
+    rows = state.reels.all()
+    Page(rows.page(query.from, query.limit, (id, reel) => some(view(state, id, reel))))
   })
 }
 

@@ -38,7 +38,6 @@ fn list(_: SignedIn<Text>, request: Request, id: Str, query: PageQuery) -> Page<
   database.read(request, state => {
     _ = state.defect(id)  // An unknown defect gets 404.
     rows = state.releases.all_by(it => it.defect).under(id)
-    page = rows.page(query.from, query.limit, ((roll, _), release) => some(view(roll, id, release)))
-    Page { items: page.items, next: page.next }
+    Page(rows.page(query.from, query.limit, ((roll, _), release) => some(view(roll, id, release))))
   })
 }

@@ -1,5 +1,6 @@
 // The route that lists rolls, such as those that are free to go.
 import server/http { Request, SignedIn }
+import server/store
 import server/verbs { Verbs }
 import ./holds { Holds }
 import ./inputs
@@ -79,36 +80,27 @@ fn Search.view_if_accepted(self, edit finder: Holds, id: Str, roll: Roll) -> Rol
   if @accepts(view) { view } else { none }
 }
 
+// The page that was asked for, of the `candidates` that match.
+fn Search.page_of<By: store.Order<Text, Roll, store.InMemory>>(
+  self,
+  state: State,
+  take candidates: store.Iter<Text, Roll, store.InMemory, By>,
+) -> Page<RollView> {
+  var finder = Holds(state)
+  Page(candidates.page(@from, @limit, (id, roll) => @view_if_accepted(edit finder, id, roll)))
+}
+
 // Walks the narrowest index that it can, so that finding free rolls doesn't read years of
 // shipments.
 fn list(_: SignedIn<Text>, request: Request, search: Search) -> Page<RollView> {
   inputs.check_parameters<Search>(request)
   database.read(request, state => {
-    var finder = Holds(state)
-    page = if search.only_reel(state) is some(reel) {
-      state.rolls
-        .all_with_key(it => it.reel, reel)
-        .page(
-          search.from,
-          search.limit,
-          (id, roll) => search.view_if_accepted(edit finder, id, roll),
-        )
+    if search.only_reel(state) is some(reel) {
+      search.page_of(state, state.rolls.all_with_key(it => it.reel, reel))
     } else if search.only_status() is some(status) {
-      state.rolls
-        .all_with_key(it => it.status, status.name)
-        .page(
-          search.from,
-          search.limit,
-          (id, roll) => search.view_if_accepted(edit finder, id, roll),
-        )
+      search.page_of(state, state.rolls.all_with_key(it => it.status, status.name))
     } else {
-      state.rolls.all().page(
-        search.from,
-        search.limit,
-        (id, roll) => search.view_if_accepted(edit finder, id, roll),
-      )
+      search.page_of(state, state.rolls.all())
     }
-
-    Page { items: page.items, next: page.next }
   })
 }
