@@ -14,7 +14,7 @@ pub table Job | role: Int {
 }
 
 pub fn sign_in(request: http.SignInRequest, staff_file: Path) -> auth.SignIn<Text> {
-  auth.by_token(request.bearer(), staff.tokens(staff_file).value)
+  auth.by_token(request.bearer(), staff.current_tokens(staff_file).value)
 }
 
 // `admit` can't take the request itself, but only a record whose fields are a handler's inputs.

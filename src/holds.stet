@@ -59,8 +59,9 @@ pub spec fn holders(state: State, id: Text, roll: Roll) -> [Text] {
     .filter(defect_id => is_held_by(state, id, roll, defect_id))
 }
 
-// Whether one defect holds one roll. It reads none of the reel's other defects.
-pub fn has_hold(state: State, id: Text, roll: Roll, defect_id: Text) -> Bool {
+// Whether one defect holds one roll. Use this to ask just once, as a release does. It reads none of
+// the reel's other defects, but goes up all of the roll's generations each time.
+pub fn has_hold_uncached(state: State, id: Text, roll: Roll, defect_id: Text) -> Bool {
   claim result == is_held_by(state, id, roll, defect_id)
 
   defect = state.defects.get(defect_id) else return false
@@ -124,6 +125,9 @@ pub fn Holds.on(edit self, id: Text, roll: Roll, limit: Size) -> Holders {
     invariant oldest == holders_among(state, id, roll, found.open[..place]).first_items(limit)
 
     if not roll.area.overlaps(defect.area) { continue }
+
+    // This loop is most of a search's time. Adding 0 or 1 saves a branch, and with one here, a
+    // search among 10,000 defects was a third slower.
     is_holding = not released.has(place)
     if count < limit and is_holding { oldest.push(defect.id) }
     count += Int(is_holding)
@@ -133,7 +137,9 @@ pub fn Holds.on(edit self, id: Text, roll: Roll, limit: Size) -> Holders {
   Holders { count, oldest }
 }
 
-pub fn Holds.has(edit self, id: Text, roll: Roll, defect_id: Str) -> Bool {
+// The same answer as `has_hold_uncached`. Use this to ask of many rolls, as a search does. It reads
+// all of a reel's open defects the first time, but then no parent twice.
+pub fn Holds.has_hold_cached(edit self, id: Text, roll: Roll, defect_id: Str) -> Bool {
   claim result == is_held_by(@state, id, roll, defect_id)
 
   state = @state

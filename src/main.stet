@@ -24,7 +24,7 @@ fn add_routes(edit router: http.Router<Text>, staff_file: Path) {
   roll_search.add_routes(edit router)
   defects.add_routes(edit router)
   releases.add_routes(edit router)
-  router.health("/healthz", () => not staff.tokens(staff_file).names().is_empty())
+  router.health("/healthz", () => not staff.current_tokens(staff_file).names().is_empty())
   router.background(() => staff.watch(staff_file))
 }
 
@@ -42,7 +42,10 @@ fn main() {
 
   // Check the settings first, since opening the data may upgrade it, and that can't be undone.
   http_config.validate(host)
-  _ = staff.load(staff_file)  // It refuses to start on an invalid file.
+
+  // An invalid file stops the start. One that only lists nobody doesn't, as staff may be added
+  // later.
+  _ = staff.read_valid(staff_file)
   with staff.Latest = staff.LatestReading(), saved_state.Store = database.open() {
     cores.each(config.core_count(port), _ => {
       http.serve(

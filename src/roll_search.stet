@@ -75,7 +75,7 @@ fn Search.view_if_accepted(self, edit finder: Holds, id: Str, roll: Roll) -> Rol
   claim (result is not none) == @matches(old finder.state, id, roll)
 
   // The view's `held_by` has only the oldest defects, and the filter goes by all of them.
-  if @held_by is some(defect) and not finder.has(id, roll, defect) { return none }
+  if @held_by is some(defect) and not finder.has_hold_cached(id, roll, defect) { return none }
   view = rolls.view(edit finder, id, roll)
   if @accepts(view) { view } else { none }
 }

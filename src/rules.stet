@@ -124,7 +124,7 @@ inline fn keep_releases_to_held_rolls(before: State, after: State, edit tx: Tx) 
   is_met = after.releases.all_changes(before.releases, ((roll_id, defect_id), _, _) => {
     before.rolls.get(roll_id) is some(roll)
       and roll.fate is not :cut(_)
-      and holds.has_hold(before, roll_id, roll, defect_id)
+      and holds.has_hold_uncached(before, roll_id, roll, defect_id)
   })
 
   kept = tx.keeps_rule("a release is of an uncut roll that its defect held", is_met)

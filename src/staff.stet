@@ -22,31 +22,34 @@ fn LatestReading.set(edit self, take reading: Reading) { @reading = reading }
 
 pub locked port Latest = LatestReading { get, set }
 
-// The tokens that work now. If `watch` hasn't begun or is late, this reads the file itself.
-pub fn tokens(file: Path) -> Frozen<Tokens> {
+// The tokens that work now, which is none while the file isn't usable. They're from the latest
+// reading, but if `watch` hasn't begun or is late, this reads the file itself.
+pub fn current_tokens(file: Path) -> Frozen<Tokens> {
   if Latest.get() is some(reading) and Clock.monotonic() - reading.began <= max_age {
     return reading.tokens
   }
 
-  Frozen.of(read_tokens(file) catch _ { config.empty_tokens() })
+  Frozen.of(read_usable(file) catch _ { config.empty_tokens() })
 }
 
-fn read_tokens(file: Path) -> Tokens {
+// For a running server. Beyond `read_valid`, it fails on a pipe, and on a file that lists nobody,
+// so that the log says why nobody can sign in.
+fn read_usable(file: Path) -> Tokens {
   // Reading a pipe could wait forever.
   if io.stat(file) is some(stat) and stat.kind is not :file {
     fail config.invalid("STAFF_FILE", "it isn't an ordinary file")
   }
 
-  found = load(file)
+  found = read_valid(file)
   if found.names().is_empty() { fail config.invalid("STAFF_FILE", "it lists nobody") }
   found
 }
 
 const min_token_size = 16
 
-// Fails if any line is invalid. The library only warns of a short token, so we read the file too,
-// and start again if it was edited meanwhile.
-pub fn load(file: Path) -> Tokens {
+// Fails if any line is invalid, though a valid file may list nobody. The library only warns of a
+// short token, so we read the file too, and start again if it was edited meanwhile.
+pub fn read_valid(file: Path) -> Tokens {
   loop {
     checked = snapshot(file)
     check_token_sizes(checked.contents)
@@ -97,7 +100,7 @@ pub fn watch(file: Path) {
 
 fn refresh(file: Path) {
   began = Clock.monotonic()
-  found = read_tokens(file) catch e {
+  found = read_usable(file) catch e {
     Log.line("staff file: nobody can sign in until it's mended: {e}")
     return Latest.set(Reading { tokens: Frozen.of(config.empty_tokens()), began })
   }

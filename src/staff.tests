@@ -261,7 +261,7 @@ test "a short token isn't loaded even if an edit adds or removes it between two 
   (earlier, later) = each((valid, invalid), (invalid, valid))
   io.save("staff.txt", later)
   for _ in 0..each(0..=3) { Fs.read.answer_next(:ok(earlier)) }
-  found = load("staff.txt") catch e {
+  found = read_valid("staff.txt") catch e {
     expect "{e}".contains("under 16 bytes")
     return
   }

@@ -52,7 +52,7 @@ pub fn State.release_roll(edit self, edit tx: Tx, defect_id: Str, roll_id: Str, 
   (defect, roll) = (@defect(defect_id), @roll(roll_id))
   defect.check_open()
   if roll.fate is :cut(_) { fail already_cut() }
-  if not holds.has_hold(self, roll_id, roll, defect_id) {
+  if not holds.has_hold_uncached(self, roll_id, roll, defect_id) {
     fail error.conflict("The defect doesn't hold this roll.", code: "not_held")
   }
 
